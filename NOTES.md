@@ -1,0 +1,18 @@
+# Notes
+
+## Open questions about the spec
+- **What do the two servers send?** SPEC.md doesn't say, so README.md defines both formats.
+- **Is one player's word enough?** Taken as no, even for a forfeit: the game stays unresolved until the other line arrives. The arbiter writes the line of a pupil who didn't come.
+- **What is an event worth?** Taken as the pupil's game points, whatever its number of rounds. The results server says how many events count.
+- **Does a school get only its pupils' best events?** Taken as all of their games. Otherwise a good event after a transfer would take points away from the old school.
+- **Who is a player that the roster doesn't list?** Taken as a guest, who has no place, but whose games count for their opponents. The table names the guests, so that a gap in the roster gets noticed.
+- **Where are standings published?** Taken as standard output or a file. Nothing is sent to a server, and choosing the finalists is left to the teachers.
+
+## Rules that must always hold
+1. Each game counts once, however often it's reported or corrected, and half points are kept exact.
+2. A game counts only when both players' versions agree. Until then it's unresolved, along with every tiebreak that depends on it.
+3. A correction reaches everything that depends on it, including the tiebreaks of that player's opponents.
+4. A pupil is ranked by their best events, so a bad day never costs them points.
+5. A place that isn't marked provisional doesn't move, however the unresolved games are decided.
+6. Points earned for a school stay with that school when a pupil transfers.
+7. A server or a disk that fails never leads to a wrong or partial table being published.
