@@ -1,0 +1,129 @@
+// Checks the players' versions of a round against each other.
+import ./points { Score }
+import ./sheets { Line, PupilId, Result }
+
+// What a round comes to for one pupil. One who isn't on the sheet at all is settled as absent.
+pub type Outcome = settled(result: Result, opponent: PupilId?) | unresolved
+
+pub fn Outcome.score(self) -> Score {
+  match self {
+    :settled(agreed, _) => Score.exactly(agreed.points)
+    :unresolved => Score { low: 0, high: 1 }
+  }
+}
+
+// Returns who sat across the board. Nobody did in a bye or a forfeit.
+pub fn Outcome.opponent_met(self) -> PupilId? {
+  if self is :settled(:win | :draw | :loss, opponent) { opponent } else { none }
+}
+
+// Whether these can be the two sides of one game. Both forfeit if neither comes.
+table are_compatible(mine: Result, theirs: Result) -> Bool {
+  :win          | :loss                         => true
+  :draw         | :draw                         => true
+  :loss         | :win                          => true
+  :forfeit_win  | :forfeit_loss                 => true
+  :forfeit_loss | :forfeit_win or :forfeit_loss => true
+  _             | _                             => false
+}
+
+pub type Round {
+  // The lines in force, by the pupil whose version they are.
+  versions: Map<PupilId, List<Line>>,
+  // Those whom a line in force gives as its opponent.
+  named: Set<PupilId>,
+}
+
+pub fn Round.new(sheet: [Line]) -> Round {
+  lines = sheets.in_force(sheet)
+  Round {
+    versions: lines.group_by(line => line.pupil),
+    named: Set.of(lines.filter_map(line => line.opponent)),
+  }
+}
+
+// Returns none if the pupil has no line, or has lines that disagree with each other.
+fn Round.version_of(self, pupil: PupilId) -> Line? {
+  lines = try @versions.get(pupil)
+  first = try lines.first()
+  if lines.all(line => line.result == first.result and line.opponent == first.opponent) {
+    first
+  } else {
+    none
+  }
+}
+
+fn Round.is_confirmed(self, mine: Line) -> Bool {
+  // A bye has no second version, so it stands unless somebody says that they had this opponent.
+  opponent = mine.opponent else return not @named.has(mine.pupil)
+  theirs = @version_of(opponent) else return false
+  theirs.opponent == mine.pupil and are_compatible(mine.result, theirs.result)
+}
+
+pub fn Round.outcome(self, pupil: PupilId) -> Outcome {
+  if not @versions.has(pupil) and not @named.has(pupil) { return :settled(:absent, none) }
+  mine = @version_of(pupil) else return :unresolved
+  if @is_confirmed(mine) { :settled(mine.result, mine.opponent) } else { :unresolved }
+}
+
+// Returns everyone who took part in the round, or may have.
+pub fn Round.players(self) -> List<PupilId> {
+  mentioned = Set.of(@versions.keys()).union(@named)
+  mentioned.keys().filter(pupil => @outcome(pupil) is not :settled(:absent, _))
+}
+
+// A pupil's result is settled only if every line of theirs that's in force gives that result.
+pub proof fn nobody_is_overruled(sheet: [Line], line: Line) {
+  require sheet.has(line), not sheets.is_corrected(line, sheet)
+
+  claim if Round(sheet).outcome(line.pupil) is :settled(agreed, opponent) {
+    agreed == line.result and opponent == line.opponent
+  }
+}
+
+// A game is settled for both of its players or for neither. However many lines report it, it gives
+// out one point between them, or none if both forfeit.
+pub proof fn a_game_counts_once(sheet: [Line], pupil: PupilId) {
+  claim if Round(sheet).outcome(pupil) is :settled(mine, some(opponent)) {
+    Round(sheet).outcome(opponent) is :settled(theirs, some(other))
+      and other == pupil
+      and (mine.points + theirs.points == 1 or (mine == :forfeit_loss and theirs == :forfeit_loss))
+  }
+}
+
+// Nobody is given a result on another player's word alone.
+pub proof fn a_result_needs_its_own_line(sheet: [Line], pupil: PupilId) {
+  require every line in sheet { line.pupil != pupil }
+
+  claim Round(sheet).outcome(pupil) is :unresolved | :settled(:absent, none)
+}
+
+// Whether this line is in force, and every other line of that pupil's that's in force repeats it.
+spec fn is_only_version(line: Line, sheet: [Line]) -> Bool {
+  sheet.has(line) and not sheets.is_corrected(line, sheet) and every other in sheet {
+    if other.pupil == line.pupil and not sheets.is_corrected(other, sheet) {
+      other.result == line.result and other.opponent == line.opponent
+    }
+  }
+}
+
+proof fn only_version_is_found(sheet: [Line], line: Line) {
+  require is_only_version(line, sheet)
+
+  claim Round(sheet).version_of(line.pupil) is some(found)
+    and found.pupil == line.pupil
+    and found.result == line.result
+    and found.opponent == line.opponent
+}
+
+// A game that both players agree on does count, whatever else is on the sheet.
+pub proof fn an_agreed_game_counts(sheet: [Line], mine: Line, theirs: Line) {
+  require is_only_version(mine, sheet), is_only_version(theirs, sheet)
+  require mine.opponent == theirs.pupil, theirs.opponent == mine.pupil
+  require are_compatible(mine.result, theirs.result)
+
+  claim Round(sheet).outcome(mine.pupil) == :settled(mine.result, mine.opponent)
+
+  only_version_is_found(sheet, mine)
+  only_version_is_found(sheet, theirs)
+}
