@@ -1,4 +1,5 @@
-// A short way to write round sheets in tests.
+// Short ways to write the inputs of tests.
+import time { Date }
 import ./sheets { Line, Result }
 
 // Reads lines such as "ani win bab, bab loss ani, gor bye". A line that ends in "#2" has
@@ -17,3 +18,5 @@ fn line_of(text: Str) -> Line {
     revision: (revision else "0").to_int() else panic("a revision is a number"),
   }
 }
+
+pub fn day_of(text: Text) -> Date { Date.read(text) else panic("that isn't a date") }
