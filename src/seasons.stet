@@ -1,0 +1,26 @@
+// A season of tournaments, with as much of each round as has been published.
+import time { Date }
+import ./best_events { EventCount }
+import ./places { Merit, Place }
+import ./rounds { Round }
+
+// `is_complete` is false if the round's sheet is missing or still being filled in.
+pub data ScheduledRound { date: Date, is_complete: Bool, games: Round }
+
+pub data Event { name: Text, rounds: List<ScheduledRound> }
+
+pub data Season { name: Text, best_events: EventCount, events: List<Event> }
+
+fn Season.is_complete(self) -> Bool {
+  @events.all(event => event.rounds.all(round => round.is_complete))
+}
+
+pub fn Season.place(self, merit: Merit, field: [Merit]) -> Place {
+  // Anybody could play in a round that's still to come, so no place is final before the last one.
+  claim result.is_provisional or every event in @events {
+    every round in event.rounds { round.is_complete }
+  }
+
+  so_far = places.place(merit, field)
+  Place { ..so_far, is_provisional: so_far.is_provisional or not @is_complete() }
+}
