@@ -72,6 +72,22 @@ pub fn Round.players(self) -> List<PupilId> {
   mentioned.keys().filter(pupil => @outcome(pupil) is not :settled(:absent, _))
 }
 
+pub fn Round.lines_from(self, pupil: PupilId) -> List<Line> { @versions.get(pupil) else [] }
+
+// Returns the two players of each unresolved game, once. An unresolved pupil who is in no such
+// game, because they report two kinds of bye, is listed alone.
+pub fn Round.disputes(self) -> List<List<PupilId>> {
+  var disputes = Set<List<PupilId>>()
+  for pupil, lines in @versions {
+    if @outcome(pupil) is not :unresolved { continue }
+    opponents = lines.filter_map(line => line.opponent)
+    for opponent in opponents { disputes.add([pupil, opponent].sorted()) }
+    if opponents.is_empty() and not @named.has(pupil) { disputes.add([pupil]) }
+  }
+
+  disputes.keys().sorted()
+}
+
 // A pupil's result is settled only if every line of theirs that's in force gives that result.
 pub proof fn nobody_is_overruled(sheet: [Line], line: Line) {
   require sheet.has(line), not sheets.is_corrected(line, sheet)

@@ -1,0 +1,28 @@
+import ./samples { season_of }
+
+fn items_for(sheets: List<Text>) -> List<Text> {
+  gather(season_of([sheets], best_events: 1), samples.roster()).flat_map(notice => notice.items)
+}
+
+test "a finished season has no notices" {
+  expect gather(season_of([["ani win bab, bab loss ani"]], 1), samples.roster()).is_empty()
+}
+
+test "each unresolved game is listed once, with both versions" {
+  expect items_for(["bab win ani, ani win bab, ani win bab", "gor draw dav"]) == [
+    "Cup 1, round 1: Ani (ani) reports a win against Babken (bab), but Babken (bab) reports a win against Ani (ani)",
+    "Cup 1, round 2: Davit (dav) reports nothing, but Gor (gor) reports a draw against Davit (dav)",
+  ]
+}
+
+test "a disputed bye is listed" {
+  expect items_for(["ani bye, bab win ani, eva bye, eva half_bye"]) == [
+    "Cup 1, round 1: Ani (ani) reports a bye, but Babken (bab) reports a win against Ani (ani)",
+    "Cup 1, round 1: Eva (eva) reports a bye and also a half-point bye",
+  ]
+}
+
+test "missing sheets and guests are listed" {
+  expect items_for(["zara bye", "", "zara bye"])
+    == ["Cup 1, round 2: scheduled for 2027-01-02", "zara"]
+}
