@@ -15,6 +15,13 @@ fn Season.is_complete(self) -> Bool {
   @events.all(event => event.rounds.all(round => round.is_complete))
 }
 
+// Returns the date of the latest round that has any results.
+pub fn Season.last_played(self) -> Date? {
+  played =
+    @events.flat_map(event => event.rounds.filter(round => not round.games.players().is_empty()))
+  played.map(round => round.date).max()
+}
+
 pub fn Season.place(self, merit: Merit, field: [Merit]) -> Place {
   // Anybody could play in a round that's still to come, so no place is final before the last one.
   claim result.is_provisional or every event in @events {
