@@ -1,4 +1,4 @@
-// chess-table SEASON
+// chess-table SEASON [--publish FOLDER]
 //
 // Prints a district's standings. RESULTS_URL and ROSTER_URL say where the two services are.
 import cli
@@ -7,16 +7,18 @@ import ./plain_text
 import ./reports { Report }
 import ./results_server { ResultsServer }
 import ./roster_service { RosterService }
+import ./web_page
 
 // Builds a season's chess standings from the servers at RESULTS_URL and ROSTER_URL.
 data Options {
-  season: Text,  // the season's id, such as 2026-27
+  season: Text,        // the season's id, such as 2026-27
+  publish: cli.File?,  // also save them as standings.html in this folder
 }
 
-Options is cli.Cli { season as "SEASON" }
+Options is cli.Cli { season as "SEASON", publish as "--publish FOLDER" }
 
 // The ways that a run can fail. Each one holds the message for the user.
-type Failure = bad_setting(LogLine) | not_fetched(LogLine)
+type Failure = bad_setting(LogLine) | not_fetched(LogLine) | not_published(LogLine)
 
 fn fetch_report(results: ResultsServer, pupils: RosterService, season_id: Str) -> Report {
   roster = pupils.roster(season_id) catch e {
@@ -30,10 +32,28 @@ fn fetch_report(results: ResultsServer, pupils: RosterService, season_id: Str) -
   reports.build(season, roster)
 }
 
+fn publish(folder: Path, fetch: fn() -> Report fails Failure) -> Report {
+  io.make_folders(folder)
+
+  // The lock comes before the fetch, or a slow run could save its older results over a newer run's.
+  _lock = io.lock("{folder}/")
+  report = fetch()
+  io.save("{folder}/standings.html", web_page.render(report).text())
+  report
+}
+
 fn run(options: Options) {
   results = results_server.configured() catch e { fail Failure.bad_setting("{e}") }
   pupils = roster_service.configured() catch e { fail Failure.bad_setting("{e}") }
-  Console.print(plain_text.render(fetch_report(results, pupils, options.season)).trim_end())
+  report = if options.publish is some(folder) {
+    publish(folder.path(), () => fetch_report(results, pupils, options.season)) catch io.Error(e) {
+      fail Failure.not_published("can't publish the page: {e}")
+    }
+  } else {
+    fetch_report(results, pupils, options.season)
+  }
+
+  Console.print(plain_text.render(report).trim_end())
 }
 
 fn main() -> u8 {
@@ -42,6 +62,7 @@ fn main() -> u8 {
     return match failure {
       :not_fetched(message) => io.report(1, "chess-table: {message}")
       :bad_setting(message) => io.report(2, "chess-table: {message}")
+      :not_published(message) => io.report(3, "chess-table: {message}")
     }
   }
 

@@ -1,7 +1,8 @@
 // These tests run the real main against fakes of the two services, on a simulated machine.
+import tasks
 import server/scenarios {
-  Behavior, FakeResponse, PeerRequest, Peers, peer_address, run_command, set_peer,
-  set_peer_behavior,
+  Behavior, FakeResponse, PeerRequest, Peers, peer_address, read_file, run_command, wait,
+  write_file, set_peer, set_peer_behavior,
 }
 
 with scenarios
@@ -35,11 +36,13 @@ const both_claim_the_win = `
   {"pupil": "bab", "result": "win", "opponent": "ani"}
   `
 
-shared type Services { winter_lines: Text = both_claim_the_win }
+shared type Services { winter_lines: Text = both_claim_the_win, delay_ms: Int = 0 }
 
 fn Services.correct_result(edit self) {
   @winter_lines += `, {"pupil": "ani", "result": "loss", "opponent": "bab", "revision": 1}`
 }
+
+fn Services.set_delay(edit self, delay_ms: Int) { @delay_ms = delay_ms }
 
 Services is Peers {
   fn respond(edit self, request: PeerRequest) -> FakeResponse {
@@ -54,7 +57,7 @@ Services is Peers {
       else => return FakeResponse { status: 404 }
     }
 
-    FakeResponse { body }
+    FakeResponse { body, delay_ms: @delay_ms }
   }
 }
 
@@ -152,5 +155,55 @@ test "whatever fails, it prints the right tables or none" {
     Peers.correct_result()
     ran = simulate(() => run_command("2026-27"))
     expect ran.stdout.starts_with(final_tables) or (ran.stdout == "" and ran.exit_code != 0)
+  })
+}
+
+// ## Publishing
+
+const publish_command = "2026-27 --publish site"
+
+fn published_page() -> Text {
+  read_file("site/standings.html") else panic("there's no page")
+}
+
+test "whatever fails, the page is the whole old one or the whole new one" {
+  with_services(() => {
+    expect run_command(publish_command).exit_code == 0
+    old_page = published_page()
+
+    Peers.correct_result()
+    ran = simulate(() => run_command(publish_command))
+    page = published_page()
+
+    expect run_command(publish_command).stdout.starts_with(final_tables)
+    new_page = published_page()
+    expect new_page != old_page
+    expect page == new_page or (page == old_page and ran.exit_code != 0)
+  })
+}
+
+test "a slow run doesn't undo a correction that a later run has published" {
+  with_services(() => {
+    // The first run reads the winter sheet after 15 s, and gets the reply after 20 s.
+    Peers.set_delay(5000)
+    (slow, quick) = tasks.all(
+      () => run_command(publish_command),
+      () => {
+        wait(17s)
+        Peers.correct_result()
+        Peers.set_delay(0)
+        run_command(publish_command)
+      },
+    )
+    expect slow.stdout.contains("Unresolved games") and quick.stdout.starts_with(final_tables)
+    expect not published_page().contains("Unresolved games")
+  })
+}
+
+test "a page that can't be saved is reported" {
+  with_services(() => {
+    write_file("site", "This is a file, and not a folder.")
+    ran = run_command(publish_command)
+    expect ran.exit_code == 3 and ran.stdout == "" and ran.stderr.contains("can't publish the page")
   })
 }
