@@ -1,0 +1,9 @@
+{"complete": true, "lines": [
+  {"pupil": "ani", "result": "win", "opponent": "nar"},
+  {"pupil": "nar", "result": "loss", "opponent": "ani"},
+  {"pupil": "bab", "result": "win", "opponent": "tig"},
+  {"pupil": "tig", "result": "loss", "opponent": "bab"},
+  {"pupil": "gor", "result": "win", "opponent": "eva"},
+  {"pupil": "eva", "result": "loss", "opponent": "gor"},
+  {"pupil": "dav", "result": "half_bye"}
+]}
