@@ -9,9 +9,12 @@ import ./results_server { ResultsServer }
 import ./roster_service { RosterService }
 import ./web_page
 
+// It becomes one part of a URL's path.
+type SeasonId = Text where it != "" and it != "." and it != "..", "isn't a season's id"
+
 // Builds a season's chess standings from the servers at RESULTS_URL and ROSTER_URL.
 data Options {
-  season: Text,        // the season's id, such as 2026-27
+  season: SeasonId,    // the season's id, such as 2026-27
   publish: cli.File?,  // also save them as standings.html in this folder
 }
 

@@ -150,6 +150,17 @@ test "nothing is printed without the roster" {
   })
 }
 
+test "a wrong season is explained" {
+  with_services(() => {
+    expect run_command("1999").stderr
+      .contains("can't get the roster: the server has no season 1999")
+    expect run_command("..").exit_code == 2
+
+    set_peer("results", :status(404))
+    expect run_command("2026-27").stderr.contains("can't get the results: the server has no season")
+  })
+}
+
 test "whatever fails, it prints the right tables or none" {
   with_services(() => {
     Peers.correct_result()

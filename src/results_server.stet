@@ -51,7 +51,12 @@ fn ResultsServer.event(self, season: Str, listing: Listing) -> Event {
 }
 
 pub fn ResultsServer.season(self, season: Str) -> Season {
-  calendar = @api.get_json<Calendar>("/seasons/{season}/calendar")
+  calendar = @api.get_json<Calendar>(
+    "/seasons/{season}/calendar"
+  ) catch error.Error { cause: :missing, .. } {
+    fail error.other("the server has no season {season}")
+  }
+
   events = calendar.events.map(listing => @event(season, listing))
   Season { name: calendar.name, best_events: calendar.best_events, events }
 }

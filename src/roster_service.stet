@@ -14,5 +14,7 @@ pub fn configured() -> RosterService {
 }
 
 pub fn RosterService.roster(self, season: Str) -> Roster {
-  @api.get_json<Roster>("/rosters/{season}")
+  @api.get_json<Roster>("/rosters/{season}") catch error.Error { cause: :missing, .. } {
+    fail error.other("the server has no season {season}")
+  }
 }
