@@ -35,14 +35,14 @@ fn best(entries: [Entry], count: EventCount) -> List<Entry> {
 }
 
 pub fn total(entries: [Entry], count: EventCount) -> Total {
-  // The tiebreak waits for any event that counts, and for any that could take the place of one.
-  claim if result.opponents is not none {
-    every entry in entries {
-      entry.performance.opponents is not none or every kept in result.counted {
-        entry.performance.score.high < kept.performance.score.low
-      }
-    }
+  // The tiebreak waits for the events that count or could come to count, and for no others.
+  claim (result.opponents is not none) == every entry in entries {
+    entry.performance.opponents is not none
+      or every kept in result.counted { entry.performance.score.high < kept.performance.score.low }
   }
+
+  claim result.counted == best(entries, count)
+  claim result.score.low == result.counted.sum(entry => entry.performance.score.low)
 
   counted = best(entries, count)
   score = Score {
