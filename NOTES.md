@@ -16,3 +16,17 @@
 5. A place that isn't marked provisional doesn't move, however the unresolved games are decided.
 6. Points earned for a school stay with that school when a pupil transfers.
 7. A server or a disk that fails never leads to a wrong or partial table being published.
+
+## Other rules
+- A game that both players agree on stands even if a third pupil names one of them. Only the third is unresolved.
+- A bye or an absence is unresolved while someone else reports having that pupil as their opponent.
+- Two different lines with a pupil's highest revision leave the pupil unresolved.
+- A pupil who isn't mentioned on a sheet was absent. One who was absent all season has no row.
+- An unresolved game is worth 0 to 1 point, and any two pupils who are unresolved in the same round may have met in it.
+- The direct tiebreak is unresolved while an unresolved game could bring another pupil into the tie, unless it couldn't apply anyway.
+- Of two events with the same points, the one with the higher opponents' scores counts.
+- Games across age groups count in full. A pupil has one age group for the whole season.
+- A pupil's row shows their school on the date of the latest round that has results.
+- Schools have no tiebreaks. Rows with the same place are in order of name.
+- Ids, schools and age groups are compared exactly as the servers spell them.
+- Runs that publish to the same folder take turns.
