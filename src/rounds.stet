@@ -92,18 +92,23 @@ pub fn Round.disputes(self) -> List<List<PupilId>> {
 pub proof fn nobody_is_overruled(sheet: [Line], line: Line) {
   require sheet.has(line), not sheets.is_corrected(line, sheet)
 
-  claim if Round(sheet).outcome(line.pupil) is :settled(agreed, opponent) {
-    agreed == line.result and opponent == line.opponent
+  claim if Round(sheet) returns round {
+    if round.outcome(line.pupil) is :settled(agreed, opponent) {
+      agreed == line.result and opponent == line.opponent
+    }
   }
 }
 
 // A game is settled for both of its players or for neither. However many lines report it, it gives
 // out one point between them, or none if both forfeit.
 pub proof fn a_game_counts_once(sheet: [Line], pupil: PupilId) {
-  claim if Round(sheet).outcome(pupil) is :settled(mine, some(opponent)) {
-    Round(sheet).outcome(opponent) is :settled(theirs, some(other))
-      and other == pupil
-      and (mine.points + theirs.points == 1 or (mine == :forfeit_loss and theirs == :forfeit_loss))
+  claim if Round(sheet) returns round {
+    if round.outcome(pupil) is :settled(mine, some(opponent)) {
+      round.outcome(opponent) is :settled(theirs, some(other))
+        and other == pupil
+        and (mine.points + theirs.points == 1
+          or (mine == :forfeit_loss and theirs == :forfeit_loss))
+    }
   }
 }
 
@@ -111,7 +116,9 @@ pub proof fn a_game_counts_once(sheet: [Line], pupil: PupilId) {
 pub proof fn a_result_needs_its_own_line(sheet: [Line], pupil: PupilId) {
   require every line in sheet { line.pupil != pupil }
 
-  claim Round(sheet).outcome(pupil) is :unresolved | :settled(:absent, none)
+  claim if Round(sheet) returns round {
+    round.outcome(pupil) is :unresolved | :settled(:absent, none)
+  }
 }
 
 // Whether this line is in force, and every other line of that pupil's that's in force repeats it.
@@ -126,10 +133,12 @@ spec fn is_only_version(line: Line, sheet: [Line]) -> Bool {
 proof fn only_version_is_found(sheet: [Line], line: Line) {
   require is_only_version(line, sheet)
 
-  claim Round(sheet).version_of(line.pupil) is some(found)
-    and found.pupil == line.pupil
-    and found.result == line.result
-    and found.opponent == line.opponent
+  claim if Round(sheet) returns round {
+    round.version_of(line.pupil) is some(found)
+      and found.pupil == line.pupil
+      and found.result == line.result
+      and found.opponent == line.opponent
+  }
 }
 
 // A game that both players agree on does count, whatever else is on the sheet.
@@ -138,7 +147,9 @@ pub proof fn an_agreed_game_counts(sheet: [Line], mine: Line, theirs: Line) {
   require mine.opponent == theirs.pupil, theirs.opponent == mine.pupil
   require are_compatible(mine.result, theirs.result)
 
-  claim Round(sheet).outcome(mine.pupil) == :settled(mine.result, mine.opponent)
+  claim if Round(sheet) returns round {
+    round.outcome(mine.pupil) == :settled(mine.result, mine.opponent)
+  }
 
   only_version_is_found(sheet, mine)
   only_version_is_found(sheet, theirs)
