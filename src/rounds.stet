@@ -151,6 +151,7 @@ pub proof fn an_agreed_game_counts(sheet: [Line], mine: Line, theirs: Line) {
     round.outcome(mine.pupil) == :settled(mine.result, mine.opponent)
   }
 
+  // The outcome looks up both players' versions, and finds these two.
   only_version_is_found(sheet, mine)
   only_version_is_found(sheet, theirs)
 }
