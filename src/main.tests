@@ -132,6 +132,15 @@ test "a sheet that can't be fetched or read stops the run" {
   })
 }
 
+test "only a 404 means that a sheet is still to come" {
+  status: u16 = each(204, 301, 400, 401, 403, 410, 429, 503)
+  with_services(() => {
+    set_peer_behavior("results", Behavior { path: winter_sheet, response: :status(status) })
+    ran = run_command("2026-27")
+    expect ran.exit_code == 1 and ran.stdout == "" and ran.stderr.contains("event winter, round 1")
+  })
+}
+
 test "a calendar that makes no sense is refused" {
   (right, wrong) = each((`"winter"`, `"autumn"`), (`: 2,`, `: 0,`), (`["2026-12-05"]`, "[]"))
   with_services(() => {

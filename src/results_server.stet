@@ -32,7 +32,8 @@ pub fn configured() -> ResultsServer {
 // Only a 404 means that the sheet is still to come. After any other failure it may well have games.
 fn ResultsServer.sheet(self, season: Str, event: Str, round: Int) -> Sheet {
   @api.get_json<Sheet>("/seasons/{season}/events/{event}/rounds/{round}") catch e {
-    if e.cause is not :missing { fail error.other("event {event}, round {round}: {e}") }
+    // The cause `:missing` would cover a 410 too, which is a sheet that has been taken away.
+    if e.code != "404" { fail error.other("event {event}, round {round}: {e}") }
     Sheet { complete: false, lines: [] }
   }
 }
