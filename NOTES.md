@@ -3,6 +3,7 @@
 ## Open questions about the spec
 - **What do the two servers send?** SPEC.md doesn't say, so README.md defines both formats.
 - **Is one player's word enough?** Taken as no, even for a forfeit: the game stays unresolved until the other line arrives. The arbiter writes the line of a pupil who didn't come.
+- **Does a third pupil's report make a place provisional?** Taken as no. If A and B agree that A won, and C reports beating A in the same round, A can have an unmarked first place. A can still lose it, if the arbiter corrects the agreed game in C's favor. So read "Unresolved games" before choosing finalists.
 - **What is an event worth?** Taken as the pupil's game points, whatever its number of rounds. The results server says how many events count.
 - **Does a school get only its pupils' best events?** Taken as all of their games. Otherwise a good event after a transfer would take points away from the old school.
 - **Who is a player that the roster doesn't list?** Taken as a guest, who has no place, but whose games count for their opponents. The table names the guests, so that a gap in the roster gets noticed.
@@ -13,12 +14,12 @@
 2. A game counts only when both players' versions agree. Until then it's unresolved, along with every tiebreak that depends on it.
 3. A correction reaches everything that depends on it, including the tiebreaks of that player's opponents.
 4. A pupil is ranked by their best events, so a bad day never costs them points.
-5. A place that isn't marked provisional doesn't move, however the unresolved games are decided.
+5. A place that isn't marked provisional doesn't move, however the unresolved games are decided, so long as every settled result stands. Agreed games are settled, and so are byes and absences that nobody disputes. Correcting one of those, the calendar or the roster can move any place.
 6. Points earned for a school stay with that school when a pupil transfers.
 7. A server or a disk that fails never leads to a wrong or partial table being published.
 
 ## Other rules
-- A game that both players agree on stands even if a third pupil names one of them. Only the third is unresolved.
+- A game that both players agree on stands even if a third pupil names one of them. Only the third is unresolved, though the one whom they name is listed with them under "Unresolved games".
 - A bye or an absence is unresolved while someone else reports having that pupil as their opponent.
 - Two different lines with a pupil's highest revision leave the pupil unresolved.
 - A pupil who isn't mentioned on a sheet was absent. One who was absent all season has no row.

@@ -31,7 +31,9 @@ If ROSTER_TOKEN is set, it's sent to the roster service as a bearer token. The e
 2. **Direct meetings** in any of the season's events, if all of the tied pupils have played each other. The games between two pupils make one match, worth 1, 0.5 or 0. A forfeit isn't a meeting.
 3. **Opponents' scores** (Buchholz) in the events that count. A bye of either kind or a forfeit win adds the pupil's own score in that event, and a missed round adds nothing.
 
-Pupils who are still level share their places. A place is provisional if an unresolved game could change it, and every place is provisional until all of the season's sheets are complete. A later correction that adds a player or changes an agreed game can still move any place.
+Pupils who are still level share their places. Every place is provisional until all of the season's sheets are complete. After that, a place with no `*` stays as it is, however the unresolved games are decided, so long as every settled result stands. Agreed games are settled, and so are byes and absences that nobody disputes.
+
+A correction of a settled result can still move any place. Say that A and B agree that A won, and C reports beating A in the same round. Only C is unresolved, so A is named under "Unresolved games" and yet can have an unmarked first place, which A may lose if the agreed game is corrected.
 
 A school gets all the points that its pupils earn while they're at it, going by each round's date.
 

@@ -26,3 +26,9 @@ test "missing sheets and guests are listed" {
   expect items_for(["zara bye", "", "zara bye"])
     == ["Cup 1, round 2: scheduled for 2027-01-02", "zara"]
 }
+
+test "a third pupil's report is listed beside the agreed line that it contradicts" {
+  expect items_for(["ani win bab, bab loss ani, gor win ani"]) == [
+    "Cup 1, round 1: Ani (ani) reports a win against Babken (bab), but Gor (gor) reports a win against Ani (ani)",
+  ]
+}

@@ -40,3 +40,16 @@ test "a tie isn't final while a third pupil could join it" {
 test "every place is provisional while a sheet is still to come" {
   expect places_from([["bab win ani, ani loss bab"], [""]]) == "bab 1?, ani 2?"
 }
+
+test "a third pupil's report leaves an agreed win final, until the agreed lines are corrected" {
+  first = "ani win bab, bab loss ani, gor win ani"
+  second = "ani half_bye"
+  expect places_from([[first, second]]) == "ani 1, bab 2-3?, gor 2-3?"
+
+  // However Gor's own round is settled, Ani stays first.
+  expect places_from([["{first}, gor bye #1", second]]) == "ani 1, gor 2, bab 3"
+  expect places_from([["{first}, gor absent #1", second]]) == "ani 1, bab 2"
+
+  // Giving Gor the game takes a correction of a settled result, which no final place is safe from.
+  expect places_from([["{first}, ani loss gor #1, bab absent #1", second]]) == "gor 1, ani 2"
+}
