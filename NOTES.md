@@ -23,6 +23,7 @@
 - A bye or an absence is unresolved while someone else reports having that pupil as their opponent.
 - Two different lines with a pupil's highest revision leave the pupil unresolved.
 - A pupil who isn't mentioned on a sheet was absent. One who was absent all season has no row.
+- A pupil or a school whose games are all unresolved has a provisional place, even if it can only be the last, since they may turn out not to have played.
 - An unresolved game is worth 0 to 1 point, and any two pupils who are unresolved in the same round may have met in it.
 - The direct tiebreak is unresolved while an unresolved game could bring another pupil into the tie, unless it couldn't apply anyway.
 - Of two events with the same points, the one with the higher opponents' scores counts.

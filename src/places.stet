@@ -2,7 +2,13 @@
 import ./points { Points, Score }
 
 // What a place is decided by, in order. A tiebreak is none while it's unresolved.
-pub data Merit { score: Score, meetings: Points?, opponents: Points? }
+pub data Merit {
+  score: Score,
+  meetings: Points?,
+  opponents: Points?,
+  // It's false if all of their games are unresolved, since they may have been named by mistake.
+  has_result: Bool,
+}
 
 // A place such as 4, or 2–3. A span that isn't provisional is shared by pupils who are fully tied.
 pub data Place { first: Int, last: Int, is_provisional: Bool }
@@ -32,8 +38,8 @@ fn compare(a: Merit, b: Merit) -> Comparison {
 pub fn place(merit: Merit, field: [Merit]) -> Place {
   first = 1 + field.count(rival => compare(rival, merit) == :ahead)
   last = field.size - field.count(rival => compare(rival, merit) == :behind)
-  is_provisional = first < last and field.any(rival => compare(rival, merit) == :undecided)
-  Place { first, last, is_provisional }
+  is_contested = first < last and field.any(rival => compare(rival, merit) == :undecided)
+  Place { first, last, is_provisional: is_contested or not merit.has_result }
 }
 
 // Whether deciding some or all of the unresolved games could turn one merit into the other.
@@ -41,6 +47,7 @@ spec fn could_become(now: Merit, later: Merit) -> Bool {
   now.score.low <= later.score.low <= later.score.high <= now.score.high
     and (now.meetings is none or later.meetings == now.meetings)
     and (now.opponents is none or later.opponents == now.opponents)
+    and (later.has_result or not now.has_result)
 }
 
 // A place stays within its span, and one that isn't provisional doesn't change at all.

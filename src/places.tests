@@ -1,9 +1,9 @@
 fn merit_of(earned: Points, meetings: Points?, opponents: Points?) -> Merit {
-  Merit { score: Score.exactly(earned), meetings, opponents }
+  Merit { score: Score.exactly(earned), meetings, opponents, has_result: true }
 }
 
 fn between(low: Points, high: Points) -> Merit {
-  Merit { score: Score { low, high }, meetings: none, opponents: none }
+  Merit { score: Score { low, high }, meetings: none, opponents: none, has_result: true }
 }
 
 // Returns each one's span of places, with "?" after one that's provisional.

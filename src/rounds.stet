@@ -12,6 +12,9 @@ pub fn Outcome.score(self) -> Score {
   }
 }
 
+// Whether the pupil is known to have taken part in the round.
+pub fn Outcome.is_result(self) -> Bool { self is :settled(agreed, _) and agreed != :absent }
+
 // Returns who sat across the board. Nobody did in a bye or a forfeit.
 pub fn Outcome.opponent_met(self) -> PupilId? {
   if self is :settled(:win | :draw | :loss, opponent) { opponent } else { none }

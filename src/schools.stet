@@ -24,15 +24,18 @@ fn earnings(season: Season, roster: Roster) -> Map<Text, List<Score>> {
 }
 
 // Schools have no tiebreaks, so those that are level share their places.
-fn merit_of(score: Score) -> Merit { Merit { score, meetings: 0, opponents: 0 } }
+fn merit_of(earned: [Score]) -> Merit {
+  has_result = earned.any(score => score.is_exact())
+  Merit { score: points.total(earned), meetings: 0, opponents: 0, has_result }
+}
 
 pub fn rank(season: Season, roster: Roster) -> List<SchoolRow> {
-  totals = earnings(season, roster).map((name, earned) => (name, points.total(earned)))
-  field = totals.map(((_, score)) => merit_of(score))
-  rows = totals.map(((name, score)) => SchoolRow {
-    place: season.place(merit_of(score), field),
+  merits = earnings(season, roster).map((name, earned) => (name, merit_of(earned)))
+  field = merits.map(((_, merit)) => merit)
+  rows = merits.map(((name, merit)) => SchoolRow {
+    place: season.place(merit, field),
     name,
-    score,
+    score: merit.score,
   })
 
   rows.sorted_by(row => (row.place.first, row.place.last, row.name))

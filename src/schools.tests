@@ -18,3 +18,9 @@ test "an unresolved game or a missing sheet makes the schools' places provisiona
   rows = rank(season_of([["bab bye, gor half_bye", last_sheet]], 1), samples.roster())
   expect rows.map(row => row.place.is_provisional) == [true, true]
 }
+
+test "a school that may not have played at all has no final place" {
+  (first, is_provisional) = each(("", true), ("gor loss guest, guest win gor", false))
+  rows = rank(season_of([["bab bye, {first}", "bab bye, guest win gor"]], 1), samples.roster())
+  expect rows[1].name == "Oshakan" and rows[1].place == Place { first: 2, last: 2, is_provisional }
+}

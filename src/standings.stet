@@ -50,6 +50,7 @@ fn rank_group(group: [Contender], season: Season, all_rounds: [Round]) -> List<P
     score: contender.total.score,
     meetings: tiebreaks[contender.pupil.id].value(),
     opponents: contender.total.opponents,
+    has_result: all_rounds.any(round => round.outcome(contender.pupil.id).is_result()),
   })
 
   var rows = List.filled_by(group.size, at => PupilRow {

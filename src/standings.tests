@@ -53,3 +53,10 @@ test "a third pupil's report leaves an agreed win final, until the agreed lines 
   // Giving Gor the game takes a correction of a settled result, which no final place is safe from.
   expect places_from([["{first}, ani loss gor #1, bab absent #1", second]]) == "gor 1, ani 2"
 }
+
+test "a pupil who may not have played at all has no final place" {
+  misnamed = "ani win eva, ani win bab, bab loss ani"
+  expect places_from([[misnamed]]).starts_with("eva 1?, ")
+  expect places_from([["{misnamed}, ani win bab #1"]]) == "ani 1, bab 2"
+  expect places_from([[misnamed, "eva loss guest, guest win eva"]]).starts_with("eva 1, ")
+}
