@@ -1,7 +1,9 @@
 // Compares the tables with a slow model, on random seasons. The model works in whole half points
 // from what really happened, and never sees a sheet.
 import random
-import ./rosters { Pupil }
+import time { Date }
+import ./places { Place }
+import ./rosters { Pupil, Roster, Transfer }
 import ./samples { season_of }
 import ./schools
 import ./standings
@@ -56,9 +58,36 @@ fn random_facts(edit rng: random.Rng) -> List<Fact> {
   facts
 }
 
+// A pupil of the district. `schools` has where they were on each day of each event's month, up to
+// the day after its last round.
+data Member { id: Text, age_group: Text, schools: List<List<Text>> }
+
+const school_names: List<Text> = ["Ashtarak", "Byurakan", "Oshakan", "Parpi"]
+
+fn random_school(edit rng: random.Rng) -> Text { school_names[rng.below(school_names.size)] }
+
+// Some of the players are left out, and so are guests. The spectator never plays.
+fn random_members(edit rng: random.Rng) -> List<Member> {
+  var members = List<Member>()
+  for id in ["ani", "bab", "gor", "dav", "eva", "spectator"] {
+    if rng.below(10) == 0 { continue }
+    var school = random_school(edit rng)
+    attended = List.filled_by(event_count, _ => List.filled_by(round_count + 1, _ => {
+      if rng.below(6) == 0 { school = random_school(edit rng) }
+      copy school
+    }))
+
+    age_group = if rng.below(6) == 0 { "U8" } else { "U12" }
+    members.push(Member { id, age_group, schools: attended })
+  }
+
+  rng.shuffle(edit members)
+  members
+}
+
 // ## The model
 
-type Model { facts: List<Fact>, best_count: Int }
+type Model { facts: List<Fact>, members: List<Member>, best_count: Int }
 
 fn Model.in_event(self, pupil: Str, event: Int) -> List<Fact> {
   @facts.filter(fact => fact.pupil == pupil and fact.event == event)
@@ -91,41 +120,60 @@ fn Model.total(self, pupil: Str) -> (Int, Int) {
   best
 }
 
-fn Model.rivals(self, pupil: Pupil) -> List<Pupil> {
-  samples.roster().pupils.filter(rival => {
+fn Model.rivals(self, pupil: Member) -> List<Member> {
+  @members.filter(rival => {
     rival.id != pupil.id
       and rival.age_group == pupil.age_group
       and @facts.any(fact => fact.pupil == rival.id)
   })
 }
 
-fn Model.games(self, pupil: Pupil, rival: Pupil) -> List<Fact> {
+fn Model.games(self, pupil: Member, rival: Member) -> List<Fact> {
   @facts.filter(fact => fact.pupil == pupil.id and fact.rival == rival.id and fact.kind.is_played)
 }
 
-fn Model.meetings(self, pupil: Pupil) -> Int {
+fn Model.meetings(self, pupil: Member) -> Int {
   level = @rivals(pupil).filter(rival => @total(rival.id).0 == @total(pupil.id).0)
   tie = level + [pupil]
   if tie.any(a => tie.any(b => a.id != b.id and @games(a, b).is_empty())) { return 0 }
   level.sum(rival => 1 + @games(pupil, rival).sum(game => game.kind.mine - game.kind.theirs).sign())
 }
 
-fn Model.merit(self, pupil: Pupil) -> (Int, Int, Int) {
+fn Model.merit(self, pupil: Member) -> (Int, Int, Int) {
   (earned, opponents) = @total(pupil.id)
   (earned, @meetings(pupil), opponents)
 }
 
-fn school_of(fact: Fact) -> Text {
-  match fact.pupil {
-    "ani" => if (fact.event, fact.round) < (1, 1) { "Ashtarak" } else { "Oshakan" }
-    "bab" | "dav" => "Byurakan"
-    "gor" => "Oshakan"
-    "eva" => "Ashtarak"
-    else => "outside the district"
-  }
+fn Model.for_school(self, school: Str) -> List<Fact> {
+  @facts.filter(fact => @members.any(member => {
+    member.id == fact.pupil and member.schools[fact.event][fact.round] == school
+  }))
 }
 
-// ## What reaches the sheets
+fn Model.school_halves(self, school: Str) -> Int { @for_school(school).sum(fact => fact.kind.mine) }
+
+fn Model.schools(self) -> List<Text> {
+  school_names.filter(school => not @for_school(school).is_empty())
+}
+
+// ## What the servers send
+
+// The transfers are listed in any order, and some of them twice.
+fn roster_entry(member: Member, edit rng: random.Rng) -> Pupil {
+  first_school = random_school(edit rng)
+  var current = first_school, transfers = List<Transfer>()
+  for month, days in member.schools {
+    for day, school in days {
+      if school == current { continue }
+      date = Date.of(2027, month + 1, day + 1) else panic("too many events or rounds")
+      for _ in 0..=rng.below(2) { transfers.push(Transfer { date, to: school }) }
+      current = school
+    }
+  }
+
+  rng.shuffle(edit transfers)
+  Pupil { id: member.id, name: member.id, age_group: member.age_group, first_school, transfers }
+}
 
 // The fact is written truly in the end, but perhaps twice, or as a correction of a wrong line.
 fn true_lines(fact: Fact, edit rng: random.Rng) -> List<Text> {
@@ -161,24 +209,19 @@ fn sheet_of(facts: [Fact], is_spoiled: Bool, edit rng: random.Rng) -> Text {
 
 fn as_points(halves: Int) -> points.Points { points.Points.units(5 * halves) }
 
-// Whatever the tables give as certain has to be true, and with no spoiled games all of it is
-// certain.
-fn check_season(seed: u64, has_spoiled_games: Bool) {
-  var rng = random.new(seed)
-  model = Model { facts: random_facts(edit rng), best_count: 1 + rng.below(event_count) }
-  written = List.filled_by(event_count, event => List.filled_by(round_count, round => {
-    facts = model.facts.filter(fact => fact.event == event and fact.round == round)
-    is_spoiled = has_spoiled_games and rng.below(6) == 0
-    sheet_of(facts, is_spoiled, edit rng)
-  }))
+// The true place is within the span that's given, and a final one is exactly that.
+fn check_place(place: Place, first: Int, last: Int) {
+  expect place.first <= first and last <= place.last
+  if not place.is_provisional { expect (place.first, place.last) == (first, last) }
+}
 
-  season = season_of(written, model.best_count)
-
-  rows = standings.rank(season, samples.roster()).flat_map(group => group.rows)
-  expect rows.size
-    == samples.roster().pupils.count(pupil => model.facts.any(fact => fact.pupil == pupil.id))
-  for row in rows {
-    (pupil, total) = (row.contender.pupil, row.contender.total)
+fn check_pupils(model: Model, rows: [standings.PupilRow], has_spoiled_games: Bool) {
+  players = model.members.filter(pupil => model.facts.any(fact => fact.pupil == pupil.id))
+  expect rows.size == players.size
+  for pupil in players {
+    row = rows.first_where(row => row.contender.pupil.id == pupil.id)
+      else panic("a pupil is missing")
+    total = row.contender.total
     merit = model.merit(pupil)
     rivals = model.rivals(pupil).map(rival => model.merit(rival))
     (first, last) =
@@ -187,23 +230,55 @@ fn check_season(seed: u64, has_spoiled_games: Bool) {
     expect total.score.low <= as_points(merit.0) <= total.score.high
     if row.meetings.value() is some(earned) { expect earned == as_points(merit.1) }
     if total.opponents is some(opponents) { expect opponents == as_points(merit.2) }
-    expect row.place.first <= first and last <= row.place.last
-    if not row.place.is_provisional { expect (row.place.first, row.place.last) == (first, last) }
+    check_place(row.place, first, last)
     if not has_spoiled_games {
       expect total.score.is_exact() and not row.place.is_provisional
       expect row.meetings is not :unresolved and total.opponents is not none
     }
   }
+}
 
-  school_rows = schools.rank(season, samples.roster())
-  for school in ["Ashtarak", "Byurakan", "Oshakan"] {
-    facts = model.facts.filter(fact => school_of(fact) == school)
-    if facts.is_empty() { continue }
-    score =
-      school_rows.first_where(row => row.name == school)?.score else panic("a school is missing")
-    expect score.low <= as_points(facts.sum(fact => fact.kind.mine)) <= score.high
-    expect has_spoiled_games or score.is_exact()
+fn check_schools(model: Model, rows: [schools.SchoolRow], has_spoiled_games: Bool) {
+  totals = model.schools().map(school => model.school_halves(school))
+  expect has_spoiled_games or rows.size == totals.size
+  for school in model.schools() {
+    row = rows.first_where(row => row.name == school) else panic("a school is missing")
+    earned = model.school_halves(school)
+    expect row.score.low <= as_points(earned) <= row.score.high
+    check_place(
+      row.place,
+      first: 1 + totals.count(total => total > earned),
+      last: totals.count(total => total >= earned),
+    )
+    expect has_spoiled_games or (row.score.is_exact() and not row.place.is_provisional)
   }
+}
+
+// Whatever the tables give as certain has to be true, and with no spoiled games all of it is
+// certain.
+fn check_season(seed: u64, has_spoiled_games: Bool) {
+  var rng = random.new(seed)
+  model = Model {
+    facts: random_facts(edit rng),
+    members: random_members(edit rng),
+    best_count: 1 + rng.below(event_count),
+  }
+
+  written = List.filled_by(event_count, event => List.filled_by(round_count, round => {
+    facts = model.facts.filter(fact => fact.event == event and fact.round == round)
+    is_spoiled = has_spoiled_games and rng.below(6) == 0
+    sheet_of(facts, is_spoiled, edit rng)
+  }))
+
+  season = season_of(written, model.best_count)
+  pupils = model.members.map(member => roster_entry(member, edit rng))
+  roster = Roster { age_groups: ["U8", "U12"], pupils }
+  check_pupils(
+    model,
+    standings.rank(season, roster).flat_map(group => group.rows),
+    has_spoiled_games,
+  )
+  check_schools(model, schools.rank(season, roster), has_spoiled_games)
 }
 
 test "repeated, corrected and shuffled lines give exactly the model's tables" {
