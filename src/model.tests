@@ -3,6 +3,7 @@
 import random
 import time { Date }
 import ./places { Place }
+import ./reports { Report }
 import ./rosters { Pupil, Roster, Transfer }
 import ./samples { season_of }
 import ./schools
@@ -136,6 +137,10 @@ fn Model.meetings(self, pupil: Member) -> Int {
   level = @rivals(pupil).filter(rival => @total(rival.id).0 == @total(pupil.id).0)
   tie = level + [pupil]
   if tie.any(a => tie.any(b => a.id != b.id and @games(a, b).is_empty())) { return 0 }
+  @matches(pupil, level)
+}
+
+fn Model.matches(self, pupil: Member, level: [Member]) -> Int {
   level.sum(rival => 1 + @games(pupil, rival).sum(game => game.kind.mine - game.kind.theirs).sign())
 }
 
@@ -154,6 +159,79 @@ fn Model.school_halves(self, school: Str) -> Int { @for_school(school).sum(fact 
 
 fn Model.schools(self) -> List<Text> {
   school_names.filter(school => not @for_school(school).is_empty())
+}
+
+// ## What can be known while games are unresolved
+
+data Doubt { event: Int, round: Int, pupil: Text }
+
+// `worst` is the season in which each doubtful round is worth nothing, and `best` the one in which
+// it's worth a point.
+type Outlook { doubts: List<Doubt>, settled: Model, worst: Model, best: Model }
+
+fn Outlook.new(model: Model, doubts: List<Doubt>) -> Outlook {
+  facts = model.facts.filter(fact => not doubts.has(Doubt {
+    event: fact.event,
+    round: fact.round,
+    pupil: fact.pupil,
+  }))
+
+  Outlook {
+    doubts,
+    settled: Model { ..model, facts },
+    worst: Model { ..model, facts: facts + doubts.map(doubt => doubt.decided_as(:stayed_away)) },
+    best: Model { ..model, facts: facts + doubts.map(doubt => doubt.decided_as(:bye)) },
+  }
+}
+
+fn Doubt.decided_as(self, kind: Kind) -> Fact {
+  Fact { event: @event, round: @round, pupil: @pupil, rival: "", kind }
+}
+
+// The least and the most that a number of half points could be.
+data Span { low: Int, high: Int }
+
+const anything = Span { low: Int.min_value(), high: Int.max_value() }
+
+fn exactly(halves: Int) -> Span { Span { low: halves, high: halves } }
+
+fn Outlook.score(self, pupil: Member) -> Span {
+  Span { low: @worst.total(pupil.id).0, high: @best.total(pupil.id).0 }
+}
+
+fn Outlook.opponents(self, pupil: Member) -> Span {
+  for doubt in @doubts {
+    games = @settled.in_event(pupil.id, doubt.event).filter(fact => fact.kind.is_played)
+    if doubt.pupil != pupil.id and not games.any(game => game.rival == doubt.pupil) { continue }
+    confirmed = List.filled_by(event_count, event => @worst.event_halves(pupil.id, event))
+    better = confirmed.count(halves => halves > @best.event_halves(pupil.id, doubt.event))
+    if better < @settled.best_count { return anything }
+  }
+
+  exactly(@settled.total(pupil.id).1)
+}
+
+fn Outlook.share_a_doubt(self, a: Member, b: Member) -> Bool {
+  a.id != b.id
+    and @doubts.any(doubt => doubt.pupil == a.id and @doubts.has(Doubt { ..doubt, pupil: b.id }))
+}
+
+fn Outlook.meetings(self, pupil: Member) -> Span {
+  mine = @score(pupil)
+  if mine.low < mine.high { return anything }
+
+  rivals = @worst.rivals(pupil).map(rival => (rival, @score(rival)))
+  level = rivals.filter(((_, score)) => score == mine).map(((rival, _)) => rival)
+  tie = level + [pupil]
+  if tie.any(a => tie.any(b => {
+    a.id != b.id and @settled.games(a, b).is_empty() and not @share_a_doubt(a, b)
+  })) {
+    return exactly(0)
+  }
+
+  could_grow = rivals.any(((_, score)) => score != mine and score.low <= mine.low <= score.high)
+  if could_grow or tie.any(a => tie.any(b => @share_a_doubt(a, b))) { return anything }
+  exactly(@settled.matches(pupil, level))
 }
 
 // ## What the servers send
@@ -185,20 +263,39 @@ fn true_lines(fact: Fact, edit rng: random.Rng) -> List<Text> {
   }
 }
 
-// One side of a game is missing, contradicts itself or names the wrong opponent.
-fn spoiled_lines(fact: Fact, edit rng: random.Rng) -> List<Text> {
+// One side of a game is missing, contradicts itself or names the wrong opponent. Returns its lines,
+// and the pupils whose round that leaves in doubt.
+fn spoiled_lines(fact: Fact, round: [Fact], edit rng: random.Rng) -> (List<Text>, List<Text>) {
+  players: List<Text> = [fact.pupil, fact.rival]
   match rng.below(3) {
-    0 => []
-    1 => ["{fact.pupil} win {fact.rival}", "{fact.pupil} draw {fact.rival}"]
-    else => ["{fact.pupil} {fact.kind.words} {if fact.pupil == "ani" { "bab" } else { "ani" }}"]
+    0 => ([], players)
+    1 => (["{fact.pupil} win {fact.rival}", "{fact.pupil} draw {fact.rival}"], players)
+    else => {
+      others = ["ani", "bab", "spectator"].filter(other => not players.has(other))
+      named: Text = others[rng.below(others.size)]
+      has_agreed_game = round.any(other => other.pupil == named and other.rival != "")
+      line = "{fact.pupil} {fact.kind.words} {named}"
+      ([line], if has_agreed_game { players } else { players + [named] })
+    }
   }
 }
 
-fn sheet_of(facts: [Fact], is_spoiled: Bool, edit rng: random.Rng) -> Text {
+fn sheet_of(
+  facts: [Fact],
+  is_spoiled: Bool,
+  edit doubts: List<Doubt>,
+  edit rng: random.Rng,
+) -> Text {
   spoiled = if is_spoiled { facts.find_where(fact => fact.rival != "") } else { none }
   var lines: List<Text> = ["spectator absent"]
   for at, fact in facts {
-    lines += if spoiled == at { spoiled_lines(fact, edit rng) } else { true_lines(fact, edit rng) }
+    if spoiled == at {
+      (written, in_doubt) = spoiled_lines(fact, facts, edit rng)
+      lines += written
+      doubts += in_doubt.map(pupil => Doubt { event: fact.event, round: fact.round, pupil })
+    } else {
+      lines += true_lines(fact, edit rng)
+    }
   }
 
   rng.shuffle(edit lines)
@@ -217,7 +314,6 @@ fn check_place(place: Place, first: Int, last: Int) {
 
 fn check_pupils(model: Model, rows: [standings.PupilRow], has_spoiled_games: Bool) {
   players = model.members.filter(pupil => model.facts.any(fact => fact.pupil == pupil.id))
-  expect rows.size == players.size
   for pupil in players {
     row = rows.first_where(row => row.contender.pupil.id == pupil.id)
       else panic("a pupil is missing")
@@ -240,7 +336,6 @@ fn check_pupils(model: Model, rows: [standings.PupilRow], has_spoiled_games: Boo
 
 fn check_schools(model: Model, rows: [schools.SchoolRow], has_spoiled_games: Bool) {
   totals = model.schools().map(school => model.school_halves(school))
-  expect has_spoiled_games or rows.size == totals.size
   for school in model.schools() {
     row = rows.first_where(row => row.name == school) else panic("a school is missing")
     earned = model.school_halves(school)
@@ -254,8 +349,73 @@ fn check_schools(model: Model, rows: [schools.SchoolRow], has_spoiled_games: Boo
   }
 }
 
-// Whatever the tables give as certain has to be true, and with no spoiled games all of it is
-// certain.
+// Whether one list of points and tiebreaks is sure to beat another.
+fn is_ahead(mine: [Span], theirs: [Span]) -> Bool {
+  for at, span in mine {
+    if span != theirs[at] or span.low < span.high { return span.low > theirs[at].high }
+  }
+
+  false
+}
+
+fn place_text(mine: [Span], field: [List<Span>], has_played: Bool) -> Text {
+  near = field.filter(theirs => not is_ahead(theirs, mine) and not is_ahead(mine, theirs))
+  first = 1 + field.count(theirs => is_ahead(theirs, mine))
+  is_settled = near.size == 1 or near.all(spans => spans.all(span => span.low == span.high))
+  last = if near.size > 1 { "-{first + near.size - 1}" } else { "" }
+  "{first}{last}{if is_settled and has_played { "" } else { "*" }}"
+}
+
+fn Span.text(self) -> Text {
+  if self == anything { return "?" }
+  if @low == @high { "{as_points(@low)}" } else { "{as_points(@low)}-{as_points(@high)}" }
+}
+
+// Returns the cells of each row by its name, and checks that the rows are in order of place.
+fn printed_rows(report: Report, title: Str) -> Map<Text, List<Text>> {
+  rows = report.tables.filter(ranking => ranking.title == title).flat_map(ranking => ranking.rows)
+  firsts = rows.filter_map(row => row.cells[0].trim_suffix("*").cut('-').0.to_int())
+  by_name = Map.of(rows, row => (row.cells[1], row.cells))
+  expect firsts.is_sorted() and by_name.size == rows.size
+  by_name
+}
+
+// The published cells hold back nothing that's known.
+fn check_pupil_cells(outlook: Outlook, report: Report) {
+  for age_group in ["U8", "U12"] {
+    group = outlook.worst.members.filter(pupil => {
+      pupil.age_group == age_group and outlook.worst.facts.any(fact => fact.pupil == pupil.id)
+    })
+
+    field: List<List<Span>> =
+      group.map(pupil => [outlook.score(pupil), outlook.meetings(pupil), outlook.opponents(pupil)])
+    printed = printed_rows(report, age_group)
+    expect printed.size == group.size
+    for at, pupil in group {
+      [place, _, _, _, score, direct, opponents, ..] = printed[pupil.id] else panic("too few cells")
+      has_played = outlook.settled.facts.any(fact => fact.pupil == pupil.id)
+      expect place == place_text(field[at], field, has_played)
+      expect [score, if direct == "-" { "0.0" } else { direct }, opponents]
+        == field[at].map(span => span.text())
+    }
+  }
+}
+
+fn check_school_cells(outlook: Outlook, report: Report) {
+  names = outlook.worst.schools()
+  field: List<List<Span>> = names.map(school => [
+    Span { low: outlook.worst.school_halves(school), high: outlook.best.school_halves(school) },
+  ])
+  printed = printed_rows(report, "Schools")
+  expect printed.size == names.size
+  for at, school in names {
+    has_played = not outlook.settled.for_school(school).is_empty()
+    expect printed[school]
+      == [place_text(field[at], field, has_played), school, field[at][0].text()]
+  }
+}
+
+// Whatever the tables give as certain has to be true, and whatever is certain has to be given.
 fn check_season(seed: u64, has_spoiled_games: Bool) {
   var rng = random.new(seed)
   model = Model {
@@ -264,10 +424,11 @@ fn check_season(seed: u64, has_spoiled_games: Bool) {
     best_count: 1 + rng.below(event_count),
   }
 
+  var doubts = List<Doubt>()
   written = List.filled_by(event_count, event => List.filled_by(round_count, round => {
     facts = model.facts.filter(fact => fact.event == event and fact.round == round)
     is_spoiled = has_spoiled_games and rng.below(6) == 0
-    sheet_of(facts, is_spoiled, edit rng)
+    sheet_of(facts, is_spoiled, edit doubts, edit rng)
   }))
 
   season = season_of(written, model.best_count)
@@ -279,12 +440,16 @@ fn check_season(seed: u64, has_spoiled_games: Bool) {
     has_spoiled_games,
   )
   check_schools(model, schools.rank(season, roster), has_spoiled_games)
+
+  (outlook, report) = (Outlook(model, doubts), reports.build(season, roster))
+  check_pupil_cells(outlook, report)
+  check_school_cells(outlook, report)
 }
 
 test "repeated, corrected and shuffled lines give exactly the model's tables" {
   for seed in 0..1000 { check_season(u64(seed), has_spoiled_games: false) }
 }
 
-test "while games are unresolved, nothing that's given as certain turns out wrong" {
+test "while games are unresolved, the tables give all that's certain, and nothing else" {
   for seed in 0..2000 { check_season(u64(seed), has_spoiled_games: true) }
 }
