@@ -30,12 +30,28 @@ table are_compatible(mine: Result, theirs: Result) -> Bool {
   _             | _                             => false
 }
 
+// Two results fit if both are of a played game or both of a forfeit, and they share one point.
+claim every mine: Result {
+  every theirs: Result {
+    spec played = [Result.win, :draw, :loss]
+    are_compatible(mine, theirs)
+      == (mine.has_opponent
+        and theirs.has_opponent
+        and played.has(mine) == played.has(theirs)
+        and (mine.points + theirs.points == 1
+          or (mine == :forfeit_loss and theirs == :forfeit_loss)))
+  }
+}
+
 pub type Round {
   // The lines in force, by the pupil whose version they are.
   versions: Map<PupilId, List<Line>>,
   // Those whom a line in force gives as its opponent.
   named: Set<PupilId>,
 }
+  claim every pupil, lines in @versions {
+    every line in lines { line.pupil == pupil }
+  }
 
 pub fn Round.new(sheet: [Line]) -> Round {
   lines = sheets.in_force(sheet)
@@ -69,8 +85,23 @@ pub fn Round.outcome(self, pupil: PupilId) -> Outcome {
   if @is_confirmed(mine) { :settled(mine.result, mine.opponent) } else { :unresolved }
 }
 
+pub spec fn Round.has_player(self, pupil: PupilId) -> Bool {
+  @outcome(pupil) is not :settled(:absent, _)
+}
+
+// Whether deciding some or all of the unresolved games could turn this round into the other. Every
+// settled result stands, and an unresolved pupil may end up with any result and any opponent.
+pub spec fn Round.could_become(self, later: Round) -> Bool {
+  every pupil: PupilId {
+    @outcome(pupil) is :unresolved or later.outcome(pupil) == @outcome(pupil)
+  }
+}
+
 // Returns everyone who took part in the round, or may have.
 pub fn Round.players(self) -> List<PupilId> {
+  claim every pupil: PupilId { result.has(pupil) == @has_player(pupil) }
+  claim result.all_distinct(pupil => pupil)
+
   mentioned = Set.of(@versions.keys()).union(@named)
   mentioned.keys().filter(pupil => @outcome(pupil) is not :settled(:absent, _))
 }

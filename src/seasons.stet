@@ -22,11 +22,18 @@ pub fn Season.last_played(self) -> Date? {
   played.map(round => round.date).max()
 }
 
-pub fn Season.place(self, merit: Merit, field: [Merit]) -> Place {
-  // Anybody could play in a round that's still to come, so no place is final before the last one.
-  claim result.is_provisional or every event in @events {
+pub spec fn Season.has_all_sheets(self) -> Bool {
+  every event in @events {
     every round in event.rounds { round.is_complete }
   }
+}
+
+pub fn Season.place(self, merit: Merit, field: [Merit]) -> Place {
+  // Anybody could play in a round that's still to come, so no place is final before the last one.
+  // Nothing else is changed.
+  spec by_merit = places.place(merit, field)
+  claim result.first == by_merit.first, result.last == by_merit.last
+  claim result.is_provisional == (by_merit.is_provisional or not @has_all_sheets())
 
   so_far = places.place(merit, field)
   Place { ..so_far, is_provisional: so_far.is_provisional or not @is_complete() }
