@@ -130,3 +130,17 @@ pub fn performances(event: [Round]) -> Map<PupilId, Performance> {
     (pupil, performance_of(pupil, outcomes[pupil], scores))
   })
 }
+
+// What the season's total relies on.
+pub spec fn Performance.is_valid(self) -> Bool {
+  0 <= @score.low <= @score.high
+    and if @opponents is some(total) { total >= 0 and @score.is_exact() }
+}
+
+pub spec fn Performance.could_become(self, later: Performance) -> Bool {
+  @score.could_become(later.score) and (@opponents is none or later.opponents == @opponents)
+}
+
+pub spec fn could_become(now: [Round], later: [Round]) -> Bool {
+  now.size == later.size and every at, round in now { round.could_become(later[at]) }
+}

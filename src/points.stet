@@ -12,6 +12,11 @@ pub fn Score.is_exact(self) -> Bool { @low == @high }
 
 pub fn Score.could_be(self, points: Points) -> Bool { @low <= points <= @high }
 
+// Whether deciding some or all of the unresolved games could turn this score into the other.
+pub spec fn Score.could_become(self, later: Score) -> Bool {
+  @low <= later.low <= later.high <= @high
+}
+
 pub fn total(scores: [Score]) -> Score {
   Score { low: scores.sum(score => score.low), high: scores.sum(score => score.high) }
 }

@@ -44,3 +44,74 @@ proof fn performance_is_right(
       == tiebreak_from(round.outcome(pupil), event, pupil)
   }
 }
+
+pub proof fn performance_is_valid(performance: Performance, event: [Round], pupil: PupilId) {
+  require performance.is_of(event, pupil)
+
+  claim performance.is_valid()
+
+  prove every other: PupilId { confirmed_points(event, other) >= 0 } by {
+    exact_when_settled(event, other)
+  }
+
+  prove every round in event { tiebreak_from(round.outcome(pupil), event, pupil) >= 0 }
+
+  exact_when_settled(event, pupil)
+}
+
+// However the unresolved games are decided, an event's score stays within its range, and a resolved
+// tiebreak keeps its value.
+pub proof fn a_performance_only_narrows(
+  now: [Round],
+  later: [Round],
+  pupil: PupilId,
+  before: Performance,
+  after: Performance,
+) {
+  require could_become(now, later), before.is_of(now, pupil), after.is_of(later, pupil)
+
+  claim before.could_become(after)
+
+  prove every other: PupilId {
+    if is_settled(now, other) {
+      is_settled(later, other) and confirmed_points(later, other) == confirmed_points(now, other)
+    }
+  } by {
+    points_only_narrow(now, later, other)
+    exact_when_settled(now, other)
+  }
+
+  points_only_narrow(now, later, pupil)
+  if is_tiebreak_known(now, pupil) {
+    prove every at, round in now { later[at].outcome(pupil) == round.outcome(pupil) }
+    prove is_tiebreak_known(later, pupil)
+    prove every at, round in now {
+      tiebreak_from(later[at].outcome(pupil), later, pupil)
+        == tiebreak_from(round.outcome(pupil), now, pupil)
+    }
+  }
+}
+
+proof fn points_only_narrow(now: [Round], later: [Round], pupil: PupilId) {
+  require could_become(now, later)
+
+  claim confirmed_points(now, pupil)
+    <= confirmed_points(later, pupil)
+    <= possible_points(later, pupil)
+    <= possible_points(now, pupil)
+}
+
+// Nobody joins an event, and one who turns out to have missed it had nothing confirmed in it.
+pub proof fn only_the_unresolved_drop_out(now: [Round], later: [Round], pupil: PupilId) {
+  require could_become(now, later)
+
+  claim if took_part(later, pupil) { took_part(now, pupil) }
+  claim if took_part(now, pupil) and not took_part(later, pupil) {
+    every before: Performance {
+      if before.is_of(now, pupil) { before.score.low == 0 and before.opponents is none }
+    }
+  }
+
+  points_only_narrow(now, later, pupil)
+  exact_when_settled(now, pupil)
+}
