@@ -140,7 +140,3 @@ pub spec fn Performance.is_valid(self) -> Bool {
 pub spec fn Performance.could_become(self, later: Performance) -> Bool {
   @score.could_become(later.score) and (@opponents is none or later.opponents == @opponents)
 }
-
-pub spec fn could_become(now: [Round], later: [Round]) -> Bool {
-  now.size == later.size and every at, round in now { round.could_become(later[at]) }
-}

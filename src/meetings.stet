@@ -1,7 +1,10 @@
 // The first tiebreak: how pupils who are level on points did against each other over the season.
+part proofs/meetings
+
 import ./points { Points }
 import ./rounds { Round }
 import ./sheets { PupilId }
+import ./sums
 
 // It's `unused` if there's no tie, or if some of those who are tied never met.
 pub type Tiebreak = scored(Points) | unused | unresolved
@@ -15,13 +18,93 @@ pub fn Tiebreak.value(self) -> Points? {
   }
 }
 
+spec fn have_met(pupil: PupilId, rival: PupilId, season: [Round]) -> Bool {
+  any round in season {
+    round.outcome(pupil) is :settled(:win | :draw | :loss, some(met)) and met == rival
+  }
+}
+
+spec fn may_have_met(pupil: PupilId, rival: PupilId, season: [Round]) -> Bool {
+  pupil != rival and any round in season {
+    round.outcome(pupil) is :unresolved and round.outcome(rival) is :unresolved
+  }
+}
+
+spec fn points_against(pupil: PupilId, rival: PupilId, round: Round) -> Points {
+  match round.outcome(pupil) {
+    :settled(:win, some(met)) if met == rival => 1
+    :settled(:draw, some(met)) if met == rival => 0.5
+    else => 0
+  }
+}
+
+spec fn season_against(pupil: PupilId, rival: PupilId, season: [Round]) -> Points {
+  season.sum(round => points_against(pupil, rival, round))
+}
+
+spec fn match_result(pupil: PupilId, rival: PupilId, season: [Round]) -> Points {
+  lead = season_against(pupil, rival, season) - season_against(rival, pupil, season)
+  if rival == pupil or lead < 0 { 0 } else if lead == 0 { 0.5 } else { 1 }
+}
+
+spec fn could_apply(pupils: [PupilId], season: [Round]) -> Bool {
+  every pupil in pupils {
+    every rival in pupils {
+      rival == pupil or have_met(pupil, rival, season) or may_have_met(pupil, rival, season)
+    }
+  }
+}
+
+spec fn has_open_meeting(pupils: [PupilId], season: [Round]) -> Bool {
+  any pupil in pupils {
+    any rival in pupils { may_have_met(pupil, rival, season) }
+  }
+}
+
+// Whether this is the tiebreak of one of these tied pupils. Unless two of them can't have met, it's
+// unresolved while a game between any two may be, or while the tie could grow.
+pub spec fn Tiebreak.is_of(
+  self,
+  pupil: PupilId,
+  pupils: [PupilId],
+  could_grow: Bool,
+  season: [Round],
+) -> Bool {
+  if not could_apply(pupils, season) { return self is :unused }
+  if could_grow or has_open_meeting(pupils, season) { return self is :unresolved }
+  if pupils.size == 1 { return self is :unused }
+  self is :scored(earned) and earned == pupils.sum(rival => match_result(pupil, rival, season))
+}
+
 type Pair = (PupilId, PupilId)
 
 // Returns the points that each tied pupil took from each other one whom they met.
 fn points_taken(tied: Set<PupilId>, season: [Round]) -> Map<Pair, Points> {
+  claim every pupil in tied {
+    every rival in tied { is_taken(result, pupil, rival, season) }
+  }
+
   var taken = Map<Pair, Points>()
-  for round in season {
+  for at, round in season {
+    invariant every pupil in tied {
+      every rival in tied { is_taken(taken, pupil, rival, season[..at]) }
+    }
+
     for pupil in tied {
+      invariant every one in tied {
+        every other in tied {
+          if _rest.has(one) {
+            is_taken(taken, one, other, season[..at])
+          } else {
+            is_taken(taken, one, other, season[..at + 1])
+          }
+        }
+      }
+
+      prove every other in tied { one_more_round(pupil, other, season, at) } by {
+        add_a_round(pupil, other, season, at)
+      }
+
       outcome = round.outcome(pupil)
       rival = outcome.opponent_met() else continue
       if tied.has(rival) {
@@ -35,18 +118,38 @@ fn points_taken(tied: Set<PupilId>, season: [Round]) -> Map<Pair, Points> {
 
 // An unresolved line may have the wrong opponent as well as the wrong result, so any two pupils who
 // are unresolved in the same round may have met in it.
-fn possible_meetings(tied: Set<PupilId>, season: [Round]) -> Set<Pair> {
+fn possible_meetings(pupils: [PupilId], season: [Round]) -> Set<Pair> {
+  claim every pair: Pair {
+    result.has(pair)
+      == (pupils.has(pair.0) and pupils.has(pair.1) and may_have_met(pair.0, pair.1, season))
+  }
+
   var pairs = Set<Pair>()
-  for round in season {
-    open = tied.keys().filter(pupil => round.outcome(pupil) is :unresolved)
-    for pupil in open {
-      for rival in open {
-        if rival != pupil { pairs.add((pupil, rival)) }
-      }
+  for at, round in season {
+    invariant every pair: Pair {
+      pairs.has(pair)
+        == (pupils.has(pair.0)
+          and pupils.has(pair.1)
+          and may_have_met(pair.0, pair.1, season[..at]))
     }
+
+    add_pairs(edit pairs, pupils.filter(pupil => round.outcome(pupil) is :unresolved))
   }
 
   pairs
+}
+
+fn add_pairs(edit pairs: Set<Pair>, open: [PupilId]) {
+  claim every pair: Pair {
+    pairs.has(pair)
+      == ((old pairs).has(pair) or (open.has(pair.0) and open.has(pair.1) and pair.0 != pair.1))
+  }
+
+  for pupil in open {
+    for rival in open {
+      if rival != pupil { pairs.add((pupil, rival)) }
+    }
+  }
 }
 
 // All the games between two pupils are one match, so that meeting more often is no advantage.
@@ -56,23 +159,59 @@ fn match_points(mine: Points, theirs: Points) -> Points {
 
 // Returns the tiebreak of each tied pupil. `could_grow` says whether an unresolved game could bring
 // another pupil into the tie, whose games would then count too.
-pub fn among(tied: Set<PupilId>, could_grow: Bool, season: [Round]) -> Map<PupilId, Tiebreak> {
-  pupils = tied.keys()
-  taken = points_taken(tied, season)
-  possible = possible_meetings(tied, season)
-  may_all_have_met = possible.union(Set.of(taken.keys())).size == pupils.size * (pupils.size - 1)
+pub fn among(pupils: [PupilId], could_grow: Bool, season: [Round]) -> Map<PupilId, Tiebreak> {
+  claim every pupil: PupilId { result.has(pupil) == pupils.has(pupil) }
+  claim every pupil, tiebreak in result { tiebreak.is_of(pupil, pupils, could_grow, season) }
 
+  taken = points_taken(Set.of(pupils), season)
+  possible = possible_meetings(pupils, season)
+  may_all_have_met = pupils.all(pupil => pupils.all(rival => {
+    rival == pupil or taken.has((pupil, rival)) or possible.has((pupil, rival))
+  }))
+
+  prove every pupil in pupils {
+    every rival in pupils { is_taken(taken, pupil, rival, season) }
+  }
+
+  prove every pupil in pupils {
+    every rival in pupils {
+      possible.has((pupil, rival)) == may_have_met(pupil, rival, season)
+    }
+  }
+
+  prove may_all_have_met == could_apply(pupils, season)
+  prove possible.is_empty() != has_open_meeting(pupils, season)
   if not may_all_have_met { return same_for(pupils, :unused) }
   if could_grow or not possible.is_empty() { return same_for(pupils, :unresolved) }
   if pupils.size == 1 { return same_for(pupils, :unused) }
 
-  Map.of(pupils, pupil => {
-    rivals = pupils.filter(rival => rival != pupil)
-    earned = rivals.sum(rival => match_points(taken[(pupil, rival)], taken[(rival, pupil)]))
-    (pupil, Tiebreak.scored(earned))
+  var tiebreaks = Map<PupilId, Tiebreak>()
+  for pupil in pupils {
+    tiebreaks[pupil] = :scored(matches_won(pupil, pupils, taken))
+  }
+
+  tiebreaks
+}
+
+fn matches_won(pupil: PupilId, pupils: [PupilId], taken: Map<Pair, Points>) -> Points {
+  claim every season: List<Round> {
+    if every rival in pupils {
+      is_taken(taken, pupil, rival, season) and is_taken(taken, rival, pupil, season)
+    } {
+      result == pupils.sum(rival => match_result(pupil, rival, season))
+    }
+  }
+
+  pupils.sum(rival => if rival == pupil {
+    0
+  } else {
+    match_points(taken[(pupil, rival)], taken[(rival, pupil)])
   })
 }
 
 fn same_for(pupils: [PupilId], tiebreak: Tiebreak) -> Map<PupilId, Tiebreak> {
+  claim every pupil: PupilId { result.has(pupil) == pupils.has(pupil) }
+  claim every _, given in result { given == tiebreak }
+
   Map.of(pupils, pupil => (pupil, tiebreak))
 }

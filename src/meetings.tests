@@ -1,7 +1,7 @@
 import ./samples { lines_of }
 
 fn tiebreaks(tied: List<PupilId>, sheets: List<Text>, could_grow: Bool = false) -> List<Tiebreak> {
-  among(Set.of(tied), could_grow, sheets.map(sheet => Round(lines_of(sheet)))).values()
+  among(tied, could_grow, sheets.map(sheet => Round(lines_of(sheet)))).values()
 }
 
 const ani_beats_bab = "ani win bab, bab loss ani"

@@ -97,6 +97,10 @@ pub spec fn Round.could_become(self, later: Round) -> Bool {
   }
 }
 
+pub spec fn could_become(now: [Round], later: [Round]) -> Bool {
+  now.size == later.size and every at, round in now { round.could_become(later[at]) }
+}
+
 // Returns everyone who took part in the round, or may have.
 pub fn Round.players(self) -> List<PupilId> {
   claim every pupil: PupilId { result.has(pupil) == @has_player(pupil) }

@@ -34,7 +34,7 @@ fn direct_meetings(group: [Contender], all_rounds: [Round]) -> Map<PupilId, Tieb
   // Until a pupil's points are known, there's no saying whom they're tied with.
   var tiebreaks = Map.of(uncertain, contender => (contender.pupil.id, Tiebreak.unresolved))
   for level, tie in certain.group_by(contender => contender.total.score.low) {
-    tied = Set.of(tie.map(contender => contender.pupil.id))
+    tied = tie.map(contender => contender.pupil.id)
     could_grow = uncertain.any(contender => contender.total.score.could_be(level))
     for pupil, tiebreak in meetings.among(tied, could_grow, all_rounds) {
       tiebreaks[pupil] = tiebreak

@@ -68,7 +68,7 @@ pub proof fn a_performance_only_narrows(
   before: Performance,
   after: Performance,
 ) {
-  require could_become(now, later), before.is_of(now, pupil), after.is_of(later, pupil)
+  require rounds.could_become(now, later), before.is_of(now, pupil), after.is_of(later, pupil)
 
   claim before.could_become(after)
 
@@ -93,7 +93,7 @@ pub proof fn a_performance_only_narrows(
 }
 
 proof fn points_only_narrow(now: [Round], later: [Round], pupil: PupilId) {
-  require could_become(now, later)
+  require rounds.could_become(now, later)
 
   claim confirmed_points(now, pupil)
     <= confirmed_points(later, pupil)
@@ -103,7 +103,7 @@ proof fn points_only_narrow(now: [Round], later: [Round], pupil: PupilId) {
 
 // Nobody joins an event, and one who turns out to have missed it had nothing confirmed in it.
 pub proof fn only_the_unresolved_drop_out(now: [Round], later: [Round], pupil: PupilId) {
-  require could_become(now, later)
+  require rounds.could_become(now, later)
 
   claim if took_part(later, pupil) { took_part(now, pupil) }
   claim if took_part(now, pupil) and not took_part(later, pupil) {
