@@ -1,5 +1,8 @@
 // Gives out places, and says which of them unresolved games could still change.
+part proofs/places
+
 import ./points { Points, Score }
+import ./sums
 
 // What a place is decided by, in order. A tiebreak is none while it's unresolved.
 pub data Merit {
@@ -42,29 +45,10 @@ pub fn place(merit: Merit, field: [Merit]) -> Place {
   Place { first, last, is_provisional: is_contested or not merit.has_result }
 }
 
-// Whether deciding some or all of the unresolved games could turn one merit into the other.
-spec fn could_become(now: Merit, later: Merit) -> Bool {
-  now.score.low <= later.score.low <= later.score.high <= now.score.high
-    and (now.meetings is none or later.meetings == now.meetings)
-    and (now.opponents is none or later.opponents == now.opponents)
-    and (later.has_result or not now.has_result)
-}
-
-// A place stays within its span, and one that isn't provisional doesn't change at all.
-pub proof fn a_final_place_never_moves(now: [Merit], later: [Merit], at: Size) {
-  require now.size == later.size, at < now.size
-  require every i in 0..now.size { could_become(now[i], later[i]) }
-
-  spec before = place(now[at], now)
-  spec after = place(later[at], later)
-  claim before.first <= after.first <= after.last <= before.last
-  claim before.is_provisional or after == before
-}
-
-// A pupil whom another can't catch on points is placed above them, whatever the tiebreaks say.
-pub proof fn more_points_is_a_better_place(field: [Merit], better: Merit, worse: Merit) {
-  require field.has(better), field.has(worse), better.score.low > worse.score.high
-  require every merit in field { merit.score.low <= merit.score.high }
-
-  claim place(better, field).first < place(worse, field).first
+// Whether this is the place that a table gives. `is_over` says that no sheet is still to come.
+pub spec fn Place.is_of(self, merit: Merit, field: [Merit], is_over: Bool) -> Bool {
+  by_merit = place(merit, field)
+  @first == by_merit.first
+    and @last == by_merit.last
+    and @is_provisional == (by_merit.is_provisional or not is_over)
 }

@@ -30,10 +30,7 @@ pub spec fn Season.has_all_sheets(self) -> Bool {
 
 pub fn Season.place(self, merit: Merit, field: [Merit]) -> Place {
   // Anybody could play in a round that's still to come, so no place is final before the last one.
-  // Nothing else is changed.
-  spec by_merit = places.place(merit, field)
-  claim result.first == by_merit.first, result.last == by_merit.last
-  claim result.is_provisional == (by_merit.is_provisional or not @has_all_sheets())
+  claim result.is_of(merit, field, is_over: @has_all_sheets())
 
   so_far = places.place(merit, field)
   Place { ..so_far, is_provisional: so_far.is_provisional or not @is_complete() }
