@@ -28,6 +28,37 @@ pub spec fn Season.has_all_sheets(self) -> Bool {
   }
 }
 
+pub spec fn schedule(events: [Event]) -> [ScheduledRound] { events.flat_map(event => event.rounds) }
+
+pub spec fn schedule_could_become(now: [ScheduledRound], later: [ScheduledRound]) -> Bool {
+  now.size == later.size and every at, round in now {
+    later[at].date == round.date
+      and later[at].is_complete == round.is_complete
+      and round.games.could_become(later[at].games)
+  }
+}
+
+// Whether deciding some or all of the unresolved games could turn this season into the other.
+pub spec fn Season.could_become(self, later: Season) -> Bool {
+  later.best_events == @best_events
+    and later.events.size == @events.size
+    and every at, event in @events { schedule_could_become(event.rounds, later.events[at].rounds) }
+}
+
+pub proof fn schedules_line_up(now: [Event], later: [Event]) {
+  require now.size == later.size
+  require every at, event in now { schedule_could_become(event.rounds, later[at].rounds) }
+
+  claim schedule_could_become(schedule(now), schedule(later))
+
+  if now.size > 0 {
+    spec last = now.size - 1
+    schedules_line_up(now[..last], later[..last])
+    prove identical(schedule(now), schedule(now[..last]) + now[last].rounds)
+    prove identical(schedule(later), schedule(later[..last]) + later[last].rounds)
+  }
+}
+
 pub fn Season.place(self, merit: Merit, field: [Merit]) -> Place {
   // Anybody could play in a round that's still to come, so no place is final before the last one.
   claim result.is_of(merit, field, is_over: @has_all_sheets())
