@@ -99,9 +99,14 @@ pub fn total(entries: [Entry], count: EventCount) -> Total {
     opponents == result.counted.sum(entry => entry.performance.opponents else 0)
   }
 
-  claim if are_valid(entries) { result.is_of(entries, count) }
+  claim if are_valid(entries) { result.is_of(entries, count) and result.score.low >= 0 }
 
   counted = best(entries, count)
+  prove if are_valid(entries) {
+    every entry in counted { entry.performance.score.low >= 0 }
+  }
+
+  prove if are_valid(entries) { counted.sum(entry => entry.performance.score.low) >= 0 }
   score = Score {
     low: counted.sum(entry => entry.performance.score.low),
     high: most_possible(entries, count),
