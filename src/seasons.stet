@@ -45,6 +45,12 @@ pub spec fn Season.could_become(self, later: Season) -> Bool {
     and every at, event in @events { schedule_could_become(event.rounds, later.events[at].rounds) }
 }
 
+pub proof fn sheets_stay(now: Season, later: Season) {
+  require now.could_become(later)
+
+  claim later.has_all_sheets() == now.has_all_sheets()
+}
+
 pub proof fn schedules_line_up(now: [Event], later: [Event]) {
   require now.size == later.size
   require every at, event in now { schedule_could_become(event.rounds, later[at].rounds) }

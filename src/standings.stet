@@ -1,5 +1,5 @@
 // The pupils' tables: one for each age group, from each pupil's best events.
-part proofs/standings
+part proofs/standings, proofs/final_places
 
 import ./best_events { Entry, Total }
 import ./events { Performance }
@@ -120,7 +120,7 @@ fn merit_of(contender: Contender, tiebreak: Tiebreak, all_rounds: [Round]) -> Me
 }
 
 fn rank_group(group: [Contender], season: Season, all_rounds: [Round]) -> List<PupilRow> {
-  proved require are_of(group, season), identical(all_rounds, games_of(schedule(season.events)))
+  proved require are_of(group, season), identical(all_rounds, all_rounds_of(season))
   claim any rows: List<PupilRow> {
     is_permutation(result, rows) and contenders_in(rows) == group and is_ranking(rows, season)
   }

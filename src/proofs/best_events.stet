@@ -295,6 +295,20 @@ pub proof fn a_total_only_narrows(
   }
 }
 
+pub proof fn open_events_give_an_open_total(entries: [Entry], count: EventCount, sum: Total) {
+  require sum.is_of(entries, count), entries.size > 0
+  require every entry in entries {
+    entry.performance.score.low == 0 and entry.performance.score.high > 0
+  }
+
+  claim sum.score.low <= 0 and sum.score.high > 0
+
+  prove ceiling(lows(entries), count, 0) == 0
+  prove every level: Points { level < 0 or ceiling(highs(entries), count, level) > 0 } by {
+    prove highs(entries).sum(value => excess(value, level)) >= excess(highs(entries)[0], level)
+  }
+}
+
 // No other choice of events would give a pupil more points, at either end of the range.
 pub proof fn no_choice_is_better(entries: [Entry], count: EventCount, chosen: [Entry]) {
   require are_valid(entries), chosen.size <= count, chosen.all_distinct(entry => entry.event)

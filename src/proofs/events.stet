@@ -108,7 +108,9 @@ pub proof fn only_the_unresolved_drop_out(now: [Round], later: [Round], pupil: P
   claim if took_part(later, pupil) { took_part(now, pupil) }
   claim if took_part(now, pupil) and not took_part(later, pupil) {
     every before: Performance {
-      if before.is_of(now, pupil) { before.score.low == 0 and before.opponents is none }
+      if before.is_of(now, pupil) {
+        before.score.low == 0 and before.score.high > 0 and before.opponents is none
+      }
     }
   }
 

@@ -3,6 +3,8 @@ part of standings
 
 spec fn games_of(played: [ScheduledRound]) -> [Round] { played.map(round => round.games) }
 
+spec fn all_rounds_of(season: Season) -> [Round] { games_of(schedule(season.events)) }
+
 proof fn all_games(listed: [seasons.Event], by_event: [List<Round>]) {
   require by_event.size == listed.size,
     every at, event in listed { identical(by_event[at], games_of(event.rounds)) }
@@ -114,6 +116,12 @@ spec fn is_tiebreak_of(
 
 // ## Their places
 
+spec fn has_result(pupil: PupilId, all_rounds: [Round]) -> Bool {
+  any round in all_rounds {
+    round.has_player(pupil) and round.outcome(pupil) is not :unresolved
+  }
+}
+
 spec fn merit_in(contender: Contender, tiebreak: Tiebreak, all_rounds: [Round]) -> Merit {
   Merit {
     score: contender.total.score,
@@ -123,9 +131,7 @@ spec fn merit_in(contender: Contender, tiebreak: Tiebreak, all_rounds: [Round]) 
       :unresolved => none
     },
     opponents: contender.total.opponents,
-    has_result: any round in all_rounds {
-      round.has_player(contender.pupil.id) and round.outcome(contender.pupil.id) is not :unresolved
-    },
+    has_result: has_result(contender.pupil.id, all_rounds),
   }
 }
 
@@ -144,7 +150,7 @@ spec fn standings_of(rows: [PupilRow], all_rounds: [Round]) -> [Standing] {
 spec fn contenders_in(rows: [PupilRow]) -> [Contender] { rows.map(row => row.contender) }
 
 spec fn is_ranking(rows: [PupilRow], season: Season) -> Bool {
-  all_rounds = games_of(schedule(season.events))
+  all_rounds = all_rounds_of(season)
   places.are_ranked(standings_of(rows, all_rounds), season.has_all_sheets()) and every row in rows {
     is_tiebreak_of(row.meetings, row.contender, contenders_in(rows), all_rounds)
   }
