@@ -2,7 +2,7 @@
 // round.
 part proofs/schools
 
-import ./places { Merit, Place }
+import ./places { Merit, Place, Standing }
 import ./points { Points, Score }
 import ./rosters { Pupil, Roster }
 import ./seasons { ScheduledRound, Season, schedule }
@@ -158,6 +158,10 @@ pub fn rank(season: Season, roster: Roster) -> List<SchoolRow> {
       and row.score.high == earned_by(row.name, played, roster.pupils, :possible)
   }
 
+  claim any rows: List<SchoolRow> {
+    is_permutation(result, rows) and is_ranking(rows, season, roster)
+  }
+
   merits = merits_of(season, roster)
   field = merits.map(((_, merit)) => merit)
   rows = merits.map(((name, merit)) => SchoolRow {
@@ -166,5 +170,11 @@ pub fn rank(season: Season, roster: Roster) -> List<SchoolRow> {
     score: merit.score,
   })
 
+  prove standings_of(rows, season, roster).map(standing => standing.merit) == field
+  prove every row in rows { 0 <= row.score.low <= row.score.high } by {
+    measures_agree(row.name, played, roster.pupils)
+  }
+
+  prove is_ranking(rows, season, roster)
   rows.sorted_by(row => (row.place.first, row.place.last, row.name))
 }
