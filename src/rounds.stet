@@ -1,4 +1,6 @@
 // Checks the players' versions of a round against each other.
+part proofs/corrections
+
 import ./points { Score }
 import ./sheets { Line, PupilId, Result }
 
@@ -54,7 +56,25 @@ pub type Round {
   }
 
 pub fn Round.new(sheet: [Line]) -> Round {
+  claim every pupil: PupilId {
+    result.named.has(pupil) == any line in sheet {
+      line.opponent == pupil and not sheets.is_corrected(line, sheet)
+    }
+  }
+
+  claim every pupil: PupilId {
+    result.versions.has(pupil) == (own_lines(sheet, sheet, pupil).size > 0)
+  }
+
+  claim every pupil, lines in result.versions { lines == own_lines(sheet, sheet, pupil) }
+
   lines = sheets.in_force(sheet)
+  prove every pupil: PupilId {
+    lines.filter(line => line.pupil == pupil) == own_lines(sheet, sheet, pupil)
+  } by {
+    own_lines_are_in_force(sheet, sheet, pupil)
+  }
+
   Round {
     versions: lines.group_by(line => line.pupil),
     named: Set.of(lines.filter_map(line => line.opponent)),

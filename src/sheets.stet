@@ -34,6 +34,7 @@ pub spec fn is_corrected(line: Line, lines: [Line]) -> Bool {
 pub fn in_force(lines: [Line]) -> List<Line> {
   claim every line in result { lines.has(line) and not is_corrected(line, lines) }
   claim every line in lines { result.has(line) or is_corrected(line, lines) }
+  claim result == lines.filter(line => not is_corrected(line, lines))
 
   by_pupil = lines.group_by(line => line.pupil)
   lines.filter(line => by_pupil[line.pupil].all(other => other.revision <= line.revision))
