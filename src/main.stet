@@ -23,6 +23,13 @@ Options is cli.Cli { season as "SEASON", publish as "--publish FOLDER" }
 // The ways that a run can fail. Each one holds the message for the user.
 type Failure = bad_setting(LogLine) | not_fetched(LogLine) | not_published(LogLine)
 
+// The page is only saved whole, once the lock has been taken and both servers have answered.
+claim before io.save {
+  io.lock returned _ and RosterService.roster returned _ and ResultsServer.season returned _
+}
+
+claim never uses files except [io.make_folders, io.lock, io.save]
+
 fn fetch_report(results: ResultsServer, pupils: RosterService, season_id: Str) -> Report {
   roster = pupils.roster(season_id) catch e {
     fail Failure.not_fetched("can't get the roster: {e}")

@@ -202,6 +202,19 @@ test "whatever fails, the page is the whole old one or the whole new one" {
   })
 }
 
+test "a server's failure leaves the published page as it was" {
+  (peer, status) = (each("roster", "results"), each(u16(404), 410, 500))
+  with_services(() => {
+    expect run_command(publish_command).exit_code == 0
+    old_page = published_page()
+
+    Peers.correct_result()
+    set_peer(peer, :status(status))
+    ran = run_command(publish_command)
+    expect ran.exit_code == 1 and ran.stdout == "" and published_page() == old_page
+  })
+}
+
 test "a slow run doesn't undo a correction that a later run has published" {
   with_services(() => {
     // The first run reads the winter sheet after 15 s, and gets the reply after 20 s.

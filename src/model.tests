@@ -415,6 +415,23 @@ fn check_school_cells(outlook: Outlook, report: Report) {
   }
 }
 
+// Each unresolved pupil is listed under their round, and no other round is listed.
+fn check_disputes(doubts: [Doubt], report: Report) {
+  items = report.notices.first_where(notice => notice.title == "Unresolved games")?.items else []
+  for doubt in doubts {
+    expect items.any(
+      item => doubt.is_round_of(item)
+        and (item.contains("{doubt.pupil} reports") or item.contains("({doubt.pupil}) reports"))
+    )
+  }
+
+  expect items.all(item => doubts.any(doubt => doubt.is_round_of(item)))
+}
+
+fn Doubt.is_round_of(self, item: Str) -> Bool {
+  item.starts_with("Cup {@event + 1}, round {@round + 1}: ")
+}
+
 // Whatever the tables give as certain has to be true, and whatever is certain has to be given.
 fn check_season(seed: u64, has_spoiled_games: Bool) {
   var rng = random.new(seed)
@@ -444,6 +461,7 @@ fn check_season(seed: u64, has_spoiled_games: Bool) {
   (outlook, report) = (Outlook(model, doubts), reports.build(season, roster))
   check_pupil_cells(outlook, report)
   check_school_cells(outlook, report)
+  check_disputes(doubts, report)
 }
 
 test "repeated, corrected and shuffled lines give exactly the model's tables" {
