@@ -198,15 +198,9 @@ proof fn only_version_is_found(sheet: [Line], line: Line) {
       and found.opponent == line.opponent
   }
 
-  // The pupil's lines in force include this one, and all repeat it.
+  // The pupil's lines in force include this one.
   prove if Round(sheet) returns round {
     round.versions.get(line.pupil) is some(lines) and lines.size > 0
-  }
-
-  prove if Round(sheet) returns round {
-    every other in round.versions[line.pupil] {
-      other.result == line.result and other.opponent == line.opponent
-    }
   }
 }
 

@@ -60,8 +60,6 @@ pub proof fn schedules_line_up(now: [Event], later: [Event]) {
   if now.size > 0 {
     spec last = now.size - 1
     schedules_line_up(now[..last], later[..last])
-    prove identical(schedule(now), schedule(now[..last]) + now[last].rounds)
-    prove identical(schedule(later), schedule(later[..last]) + later[last].rounds)
   }
 }
 

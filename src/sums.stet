@@ -32,12 +32,6 @@ pub proof fn sum_by_key<T: Exact, K: Exact>(
     spec rest = smaller[..smaller.size - 1]
     if larger.find_where(other => identical(key(other), key(item)) and less(item) <= more(other))
         is some(at) {
-      sum_without(larger, at, more)
-      only_key(smaller, key, rest.size)
-      prove every i, other in larger {
-        i == at or identical(larger.without(at)[if i < at { i } else { i - 1 }], other)
-      }
-
       sum_by_key(rest, larger.without(at), key, less, more)
     } else {
       sum_by_key(rest, larger, key, less, more)

@@ -34,19 +34,15 @@ proof fn last_are_best(order: [Points], values: [Points], count: EventCount) {
   spec from = max(order.size - count, 0)
   claim is_best_sum(order[from..].sum(), values, count)
 
-  prove every value in order { value >= 0 }
   prove every level: Points {
     level < 0 or order[from..].sum() <= ceiling(values, count, level)
   } by {
-    split_ceiling(order, values, from, level)
     below_the_ceiling(order[from..], level)
   }
 
   spec lowest = if from == 0 { Points(0) } else { order[from] }
   split_ceiling(order, values, from, lowest)
   below_the_ceiling(order[from..], lowest)
-  prove order[..from].sum(value => excess(value, lowest)) == 0
-  prove lowest >= 0 and order[from..].sum() == ceiling(values, count, lowest)
 }
 
 proof fn split_ceiling(order: [Points], values: [Points], from: Int, level: Points) {
@@ -150,21 +146,6 @@ pub spec fn could_become(now: [Entry], later: [Entry]) -> Bool {
     }
 }
 
-proof fn best_sum_grows(
-  less: Points,
-  fewer: [Points],
-  more: Points,
-  greater: [Points],
-  count: Int,
-) {
-  require is_best_sum(less, fewer, count), is_best_sum(more, greater, count)
-  require every level: Points {
-    level < 0 or ceiling(fewer, count, level) <= ceiling(greater, count, level)
-  }
-
-  claim less <= more
-}
-
 proof fn ceilings_narrow(now: [Entry], later: [Entry], count: Int, level: Points) {
   require are_valid(now), are_valid(later), could_become(now, later), level >= 0
 
@@ -239,19 +220,12 @@ proof fn no_more_gain(cutoff: (Points, Points), a: [Entry], b: [Entry]) {
     entry => max(-gain(entry, cutoff).units, 0),
   )
   split_gain(a, cutoff)
-  split_gain(b, cutoff)
 }
 
 proof fn split_gain(entries: [Entry], cutoff: (Points, Points)) {
   claim entries.sum(entry => gain(entry, cutoff)).units
     == entries.sum(entry => max(gain(entry, cutoff).units, 0))
       - entries.sum(entry => max(-gain(entry, cutoff).units, 0))
-}
-
-proof fn known_events_stay(cutoff: (Points, Points), now: [Entry], later: [Entry]) {
-  require are_valid(now), are_valid(later), could_become(now, later), is_known_from(cutoff, now)
-
-  claim agree_from(cutoff, now, later), is_known_from(cutoff, later)
 }
 
 // However the unresolved games are decided, a season's score stays within its range, and its
@@ -280,14 +254,9 @@ pub proof fn a_total_only_narrows(
     ceilings_narrow(now, later, count, level)
   }
 
-  best_sum_grows(before.score.low, lows(now), after.score.low, lows(later), count)
-  best_sum_grows(after.score.low, lows(later), after.score.high, highs(later), count)
-  best_sum_grows(after.score.high, highs(later), before.score.high, highs(now), count)
-
   if before.opponents is not none {
     spec cutoff = cutoff_of(before.counted, count)
     spec next = cutoff_of(after.counted, count)
-    known_events_stay(cutoff, now, later)
     no_higher_cutoff(cutoff, now, cutoff, later, next, count)
     no_higher_cutoff(cutoff, later, next, now, cutoff, count)
     no_more_gain(cutoff, now, later)
@@ -303,10 +272,7 @@ pub proof fn open_events_give_an_open_total(entries: [Entry], count: EventCount,
 
   claim sum.score.low <= 0 and sum.score.high > 0
 
-  prove ceiling(lows(entries), count, 0) == 0
-  prove every level: Points { level < 0 or ceiling(highs(entries), count, level) > 0 } by {
-    prove highs(entries).sum(value => excess(value, level)) >= excess(highs(entries)[0], level)
-  }
+  prove every level: Points { level < 0 or ceiling(highs(entries), count, level) > 0 }
 }
 
 // No other choice of events would give a pupil more points, at either end of the range.

@@ -46,8 +46,6 @@ proof fn other_lines_stay(sheet: [Line], added: [Line], corrected: [Line], pupil
   }
 
   prove own_lines(added, corrected, pupil).is_empty()
-  prove own_lines(sheet, corrected, pupil) == own_lines(sheet, sheet, pupil)
-  prove own_lines(corrected, corrected, pupil) == own_lines(sheet, sheet, pupil)
 }
 
 spec fn own_lines(lines: [Line], sheet: [Line], pupil: PupilId) -> [Line] {

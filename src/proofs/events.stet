@@ -50,13 +50,7 @@ pub proof fn performance_is_valid(performance: Performance, event: [Round], pupi
 
   claim performance.is_valid()
 
-  prove every other: PupilId { confirmed_points(event, other) >= 0 } by {
-    exact_when_settled(event, other)
-  }
-
-  prove every round in event { tiebreak_from(round.outcome(pupil), event, pupil) >= 0 }
-
-  exact_when_settled(event, pupil)
+  prove every other: PupilId { confirmed_points(event, other) >= 0 }
 }
 
 // However the unresolved games are decided, an event's score stays within its range, and a resolved
@@ -77,14 +71,12 @@ pub proof fn a_performance_only_narrows(
       is_settled(later, other) and confirmed_points(later, other) == confirmed_points(now, other)
     }
   } by {
-    points_only_narrow(now, later, other)
     exact_when_settled(now, other)
   }
 
   points_only_narrow(now, later, pupil)
   if is_tiebreak_known(now, pupil) {
     prove every at, round in now { later[at].outcome(pupil) == round.outcome(pupil) }
-    prove is_tiebreak_known(later, pupil)
     prove every at, round in now {
       tiebreak_from(later[at].outcome(pupil), later, pupil)
         == tiebreak_from(round.outcome(pupil), now, pupil)
@@ -115,5 +107,4 @@ pub proof fn only_the_unresolved_drop_out(now: [Round], later: [Round], pupil: P
   }
 
   points_only_narrow(now, later, pupil)
-  exact_when_settled(now, pupil)
 }

@@ -83,10 +83,7 @@ proof fn final_pupil_stays(
       is_still_in(row.contender.pupil, ranked.age_group, later, roster)
     }
   } by {
-    prove rows.has(row)
-    prove contenders_in(rows).has(row.contender)
     prove standings_of(rows, all_rounds_of(now)).has(standing_of(row, all_rounds_of(now)))
-    prove has_result(row.contender.pupil.id, all_rounds_of(now))
   }
 }
 
@@ -115,21 +112,7 @@ proof fn table_narrows(
     }
   } by {
     rows_narrow(now, later, roster, was.age_group, before, after)
-    order_is_ignored(before, after, was.rows, ranked.rows)
   }
-}
-
-proof fn order_is_ignored(
-  before: [PupilRow],
-  after: [PupilRow],
-  sorted_before: [PupilRow],
-  sorted_after: [PupilRow],
-) {
-  require keeps_promises(before, after),
-    is_permutation(sorted_before, before),
-    is_permutation(sorted_after, after)
-
-  claim keeps_promises(sorted_before, sorted_after)
 }
 
 // ## One pupil
@@ -180,7 +163,6 @@ proof fn entries_narrow(
 
   claim best_events.could_become(before, after)
 
-  rounds_narrow(now, later)
   prove every was in before {
     every entry in after {
       if was.event == entry.event { was.performance.could_become(entry.performance) }
@@ -222,7 +204,6 @@ proof fn dropout_had_nothing(now: Season, later: Season, was: Contender) {
 
   claim was.total.score.low == 0 and was.total.score.high > 0
 
-  rounds_narrow(now, later)
   prove every entry in was.entries {
     entry.performance.score.low == 0 and entry.performance.score.high > 0
   } by {
@@ -317,7 +298,6 @@ proof fn a_tie_only_grows(level: Points, before: [Contender], after: [Contender]
     or (not could_reach(level, after)
       and every id in tied_at(level, after) { tied_at(level, before).has(id) })
 
-  tie_is_of_its_level(level, before)
   tie_is_of_its_level(level, after)
 }
 
@@ -343,7 +323,6 @@ proof fn row_narrows(
   )
 
   spec level = was.contender.total.score.low
-  prove total_could_become(was.contender.total, row.contender.total)
   results_stay(now, later, was.contender.pupil.id)
   if was.meetings is not :unresolved {
     rounds_narrow(now, later)

@@ -33,18 +33,7 @@ proof fn meetings_stand(now: [Round], later: [Round], pupil: PupilId, rival: Pup
     (round.outcome(pupil).opponent_met() == rival)
         == (later[at].outcome(pupil).opponent_met() == rival)
       and points_against(pupil, rival, round) == points_against(pupil, rival, later[at])
-  } by {
-    meeting_stands(round, later[at], pupil, rival)
   }
-}
-
-proof fn meeting_stands(now: Round, later: Round, pupil: PupilId, rival: PupilId) {
-  require now.could_become(later)
-  require now.outcome(pupil) is not :unresolved or now.outcome(rival) is not :unresolved
-
-  claim (now.outcome(pupil).opponent_met() == rival)
-    == (later.outcome(pupil).opponent_met() == rival)
-  claim points_against(pupil, rival, now) == points_against(pupil, rival, later)
 }
 
 spec fn is_same_match(now: [Round], later: [Round], pupil: PupilId, rival: PupilId) -> Bool {
@@ -88,7 +77,6 @@ pub proof fn a_resolved_tiebreak_stands(
 
   if could_apply(tied, now) {
     prove could_apply(grown, later) and not has_open_meeting(grown, later)
-    pigeonhole(tied, id => id, grown)
     pigeonhole(grown, id => id, tied)
     prove every rival in tied {
       match_result(pupil, rival, now) == match_result(pupil, rival, later)
@@ -108,7 +96,5 @@ pub proof fn a_resolved_tiebreak_stands(
       rival => match_result(pupil, rival, later).units,
       rival => match_result(pupil, rival, now).units,
     )
-  } else {
-    prove not could_apply(grown, later)
   }
 }

@@ -74,7 +74,6 @@ pub proof fn a_final_row_stays(
     span_by_counts(now, before)
     span_by_counts(later, after)
     rivals_stay(now, later, before.merit, after.merit)
-    prove after.place == before.place
   }
 }
 
@@ -118,6 +117,7 @@ proof fn rivals_stay(now: [Standing], later: [Standing], before: Merit, after: M
       and not_behind(after, later) == not_behind(before, now)
   }
 
+  // Only an undecided comparison can change, so the counts can be compared one rival at a time.
   prove every was in now {
     every row in later {
       if could_become(was.merit, row.merit) {
@@ -126,6 +126,7 @@ proof fn rivals_stay(now: [Standing], later: [Standing], before: Merit, after: M
       }
     }
   } by {
+    // A range only narrows, and a resolved tiebreak stays as it is.
     a_decided_comparison_stands(was.merit, before, row.merit, after)
   }
 

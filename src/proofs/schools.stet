@@ -44,7 +44,6 @@ proof fn each_pupil_counts_once(
     == earned_in(round, pupils.values(), school, measure)
 
   spec ids = pupils.keys()
-  prove every id: PupilId { credit_by_id(round, pupils, id, school, measure) >= 0 }
   sums.sum_by_key(
     players,
     ids,
@@ -59,10 +58,6 @@ proof fn each_pupil_counts_once(
     id => credit_by_id(round, pupils, id, school, measure).units,
     id => credit_by_id(round, pupils, id, school, measure).units,
   )
-  prove every at, id in ids {
-    credit_by_id(round, pupils, id, school, measure)
-      == credit(round, pupils.values()[at], school, measure)
-  }
 }
 
 spec fn is_total_of(merit: Merit, earned: [Score]) -> Bool {
@@ -79,24 +74,6 @@ spec fn is_merit_of(merit: Merit, school: Text, played: [ScheduledRound], pupils
     and merit.has_result == (earned_by(school, played, pupils, :results) > 0)
     and merit.meetings == 0
     and merit.opponents == 0
-}
-
-proof fn merit_is_right(
-  merit: Merit,
-  school: Text,
-  by_school: Earnings,
-  played: [ScheduledRound],
-  pupils: [Pupil],
-) {
-  require are_from(by_school, played, pupils),
-    by_school.has(school),
-    is_total_of(merit, by_school[school])
-
-  claim is_merit_of(merit, school, played, pupils)
-
-  prove merit.score.low == held(by_school, school, :confirmed)
-  prove merit.score.high == held(by_school, school, :possible)
-  prove merit.has_result == (held(by_school, school, :results) > 0)
 }
 
 spec fn are_merits_of(merits: [(Text, Merit)], played: [ScheduledRound], pupils: [Pupil]) -> Bool {
@@ -161,7 +138,6 @@ proof fn a_player_puts_their_school_in(
   claim earned_by(school, played, pupils, :rounds) > 0
 
   prove every other in played { earned_in(other, pupils, school, :rounds) >= 0 }
-  prove earned_in(round, pupils, school, :rounds) > 0
 }
 
 proof fn round_is_shared_out(rows: [SchoolRow], round: ScheduledRound, pupils: [Pupil]) {
@@ -171,16 +147,6 @@ proof fn round_is_shared_out(rows: [SchoolRow], round: ScheduledRound, pupils: [
   }
 
   claim rows.sum(row => earned_in(round, pupils, row.name, :confirmed)) == points_in(round, pupils)
-
-  prove every pupil in pupils {
-    rows.sum(row => credit(round, pupil, row.name, :confirmed))
-      == round.games.outcome(pupil.id).score().low
-  } by {
-    if rows.find_where(row => row.name == pupil.school_on(round.date)) is some(at) {
-      only_key(rows, row => row.name, at)
-      sum_differs_at(rows, at, row => credit(round, pupil, row.name, :confirmed).units, _ => 0)
-    }
-  }
 
   sum_by_rows_or_columns(
     rows,
@@ -248,10 +214,6 @@ proof fn round_narrows(
     earned_in(now, pupils, school, measure),
     earned_in(later, pupils, school, measure),
   )
-
-  prove every pupil in pupils {
-    measure.could_go(credit(now, pupil, school, measure), credit(later, pupil, school, measure))
-  }
 }
 
 proof fn earnings_narrow(
@@ -326,7 +288,6 @@ proof fn school_narrows(
   claim school_could_become(school, now, later, pupils)
 
   measures_agree(school, now, pupils)
-  measures_agree(school, later, pupils)
   prove every measure: Measure {
     measure.could_go(
       earned_by(school, now, pupils, measure),
@@ -394,8 +355,6 @@ pub proof fn final_places_stand(now: Season, later: Season, roster: Roster) {
   }
 
   if rank(now, roster) returns before and rank(later, roster) returns after {
-    prove are_rows_of(before, schedule(now.events), roster.pupils)
-    prove are_rows_of(after, schedule(later.events), roster.pupils)
     prove every first: List<SchoolRow> {
       every second: List<SchoolRow> {
         if is_permutation(before, first)
