@@ -27,6 +27,28 @@ pub proof fn more_points_is_a_better_place(field: [Merit], better: Merit, worse:
   claim place(better, field).first < place(worse, field).first
 }
 
+spec fn is_certain(merit: Merit) -> Bool {
+  merit.has_result
+    and merit.score.low == merit.score.high
+    and merit.meetings is not none
+    and merit.opponents is not none
+}
+
+spec fn in_order(merit: Merit) -> (Points, Points, Points) {
+  (merit.score.low, merit.meetings else 0, merit.opponents else 0)
+}
+
+// Once nothing is unresolved, no place is held back. Places go by points, then direct meetings, and
+// then opponents' scores, and those who are level on all three share theirs.
+pub proof fn a_settled_table_is_final(given: Place, merit: Merit, field: [Merit]) {
+  require field.has(merit), every rival in field { is_certain(rival) }
+  require given.is_of(merit, field, is_over: true)
+
+  claim not given.is_provisional
+  claim given.first == 1 + field.count(rival => in_order(rival) > in_order(merit))
+  claim given.last == field.count(rival => in_order(rival) >= in_order(merit))
+}
+
 // ## Whole tables
 
 // A row of either kind of table. `id` is a pupil's id or a school's name.
