@@ -44,25 +44,39 @@ All three are JSON, and sample/ has examples.
 | GET | Reply |
 |-|-|
 | RESULTS_URL/seasons/SEASON/calendar | `name`, `best_events` (how many count), and `events`, each with `id`, `name` and `rounds` (a date for each round) |
-| RESULTS_URL/seasons/SEASON/events/ID/rounds/N | `complete` and `lines`, or a 404 if there's no sheet yet. N starts at 1 |
+| RESULTS_URL/seasons/SEASON/events/ID/rounds/N | `complete` and `lines`, or a 404 if there's no sheet yet. Any other failure, even a 410, stops the run. N starts at 1 |
 | ROSTER_URL/rosters/SEASON | `age_groups`, and `pupils`, each with `id`, `name`, `age_group`, `first_school` and any `transfers` (`date` and `to`) |
 
 A line is one player's version of the round. It has `pupil` and `result`, which is `win`, `draw`, `loss`, `forfeit_win` or `forfeit_loss` with an `opponent`, or else `bye`, `half_bye` or `absent`. To correct a line, change it, or add one with a higher `revision` (0 if it's left out).
 
 ## What's proved, and what's only tested
 
-Proved:
+The proofs cover the way from a sheet's lines to the rows of both kinds of table. They say what those rows hold if a run finishes, and not that it does. The longer ones are in src/proofs/.
+
+Proved of games:
 - A line is set aside exactly when the same pupil has one with a higher revision.
 - A game is settled for both players or for neither. However many lines report it, it gives them one point between them, or none if both forfeit.
-- A settled result matches all of that pupil's uncorrected lines, and a pupil with no line gets no confirmed points. A game whose two versions fit together is settled. Which results fit is a table that's only tested.
-- The right number of events count, and none is dropped for one with fewer confirmed points.
-- Given everyone's scores, the opponents' tiebreak in an event is unresolved if the pupil has an unresolved game, or met someone whose score isn't certain. The season's waits for exactly the events that count or could come to count.
-- A place that isn't provisional can't move, so long as every score ends within its range and the resolved tiebreaks keep their values. That they do is only tested. No place is final while a round is marked incomplete.
+- A settled result matches all of that pupil's uncorrected lines, and a pupil with no line gets no confirmed points. A game is settled if its two versions fit, which means that both say it was played or both say it was forfeited, and their points add up as above.
+
+Proved of totals and tiebreaks:
+- An age group's table has one row for each of its pupils who played or may have, and for nobody else.
+- A pupil's range in an event is the sum of their rounds' ranges. Each end of their season's range is the most that the allowed number of events gives at that end.
+- The right number of events count. None is dropped for one with fewer confirmed points, or for one with the same points and opponents who are known to be weaker.
+- The opponents' tiebreak has the value given above. In an event, it's unresolved exactly when the pupil, or someone whom they met, has an unresolved game there. The season's waits for exactly the events that count or could come to count.
+- The direct tiebreak has the value given above. It's unresolved while the pupil's own points are uncertain. After that, it doesn't apply if two of the tied pupils can't have met. Otherwise it's unresolved exactly when two of them are unresolved in the same round, or another pupil's range reaches their points.
+- A school has exactly the points that the roster's pupils earned in rounds on the days when they were at it. The schools' confirmed points add up to those of all the pupils' games, so none is lost or counted twice.
 - A pupil's school on a day is that of their latest transfer up to then, and a later transfer doesn't change it.
 
+Proved of places, for pupils and for schools:
+- Suppose that any of the unresolved games are decided, in any way, while the settled results, the calendar, the roster and which sheets are complete stay the same. Then each place that wasn't provisional is unchanged, each score is within its earlier range, and each resolved tiebreak has the same value. That holds even if a pupil turns out not to have played, and loses their row.
+- The settled results do stay the same if lines are only added for unresolved pupils, and those name only unresolved pupils. Nothing is promised after a correction of a settled result.
+- No place is final while a round is marked incomplete. When none is, and nothing in a table is uncertain, all of its places are final and go by points and the two tiebreaks, in that order.
+
 Only tested:
-- Adding up points, both tiebreaks and the schools' totals, which are compared with a separate model on 3,000 random seasons that have repeats, corrections and contradictions.
-- Fetching, the layout of the text and the page, and that a failing server, a failing disk or a second run never leaves a partial page or undoes a correction.
+- What each kind of result is worth, such as a point for a bye.
+- Turning the rows into cells, their order, and the list of unresolved games. On 3,000 random seasons, with their own rosters, transfers, repeats, corrections and contradictions, each place, `*`, total and tiebreak in the cells has to be exactly a separate model's.
+- Fetching, including that only a 404 means no sheet yet, and the layout of the text and the page.
+- That a failing server, a failing disk or a second run never leaves a partial page or undoes a correction. It's proved only that the page isn't saved before the folder has been locked and the roster and the season have been fetched.
 - A season of 5,000 pupils and 135,000 games, which takes about two seconds.
 
 Checked on every run: that the replies fit the formats above, that no event or pupil is listed twice, and that nobody moves to two schools on one day.
