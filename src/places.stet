@@ -47,8 +47,9 @@ pub fn place(merit: Merit, field: [Merit]) -> Place {
 
 // Whether this is the place that a table gives. `is_over` says that no sheet is still to come.
 pub spec fn Place.is_of(self, merit: Merit, field: [Merit], is_over: Bool) -> Bool {
-  by_merit = place(merit, field)
-  @first == by_merit.first
-    and @last == by_merit.last
-    and @is_provisional == (by_merit.is_provisional or not is_over)
+  is_decided = every rival in field { compare(rival, merit) != :undecided }
+  is_final = is_over and merit.has_result and (@first >= @last or is_decided)
+  @first == 1 + field.count(rival => compare(rival, merit) == :ahead)
+    and @last == field.count(rival => compare(rival, merit) != :behind)
+    and @is_provisional != is_final
 }

@@ -67,6 +67,11 @@ pub fn Season.place(self, merit: Merit, field: [Merit]) -> Place {
   // Anybody could play in a round that's still to come, so no place is final before the last one.
   claim result.is_of(merit, field, is_over: @has_all_sheets())
 
+  // The span is left alone, and a provisional mark is never dropped.
+  spec by_merit = places.place(merit, field)
+  claim result.first == by_merit.first, result.last == by_merit.last
+  claim result.is_provisional or not by_merit.is_provisional
+
   so_far = places.place(merit, field)
   Place { ..so_far, is_provisional: so_far.is_provisional or not @is_complete() }
 }

@@ -43,6 +43,12 @@ proof fn last_are_best(order: [Points], values: [Points], count: EventCount) {
   spec lowest = if from == 0 { Points(0) } else { order[from] }
   split_ceiling(order, values, from, lowest)
   below_the_ceiling(order[from..], lowest)
+
+  // No dropped value is above the lowest that counts.
+  prove order[..from].sum(value => excess(value, lowest)) == 0
+
+  // So at that level, the best values reach the ceiling.
+  prove lowest >= 0 and order[from..].sum() == ceiling(values, count, lowest)
 }
 
 proof fn split_ceiling(order: [Points], values: [Points], from: Int, level: Points) {

@@ -112,9 +112,9 @@ spec fn is_decided(merit: Merit, rows: [Standing]) -> Bool {
 }
 
 proof fn span_by_counts(rows: [Standing], row: Standing) {
-  require rows.has(row), row.merit.score.low <= row.merit.score.high
+  require rows.has(row), are_ranked(rows, is_over: true)
 
-  spec span = place(row.merit, rows.map(rival => rival.merit))
+  spec span = row.place
   claim span.first == 1 + ahead_of(row.merit, rows), span.last == not_behind(row.merit, rows)
   claim span.first <= span.last
   claim span.is_provisional
