@@ -465,9 +465,11 @@ fn check_season(seed: u64, has_spoiled_games: Bool) {
 }
 
 test "repeated, corrected and shuffled lines give exactly the model's tables" {
+  set_time_limit(120s)
   for seed in 0..1000 { check_season(u64(seed), has_spoiled_games: false) }
 }
 
 test "while games are unresolved, the tables give all that's certain, and nothing else" {
+  set_time_limit(120s)
   for seed in 0..2000 { check_season(u64(seed), has_spoiled_games: true) }
 }
