@@ -170,6 +170,24 @@ test "a wrong season is explained" {
   })
 }
 
+test "a season that's given as a file's path is a wrong argument" {
+  with_services(() => {
+    ran = run_command("./2026-27")
+    expect ran.exit_code == 2
+    expect ran.stderr.contains("isn't a season's id")
+  })
+}
+
+test "an event's id that's empty, or another's with a slash, is a mistake in the calendar" {
+  id = each(`""`, `"autumn/"`, `"/autumn"`)
+  with_services(() => {
+    body = calendar.replace(`"winter"`, id)
+    set_peer_behavior("results", Behavior { path: "/seasons/2026-27/calendar", body })
+    ran = run_command("2026-27")
+    expect ran.exit_code == 1 and ran.stderr.contains("events[1].id")
+  })
+}
+
 test "whatever fails, it prints the right tables or none" {
   with_services(() => {
     Peers.correct_result()
