@@ -1,4 +1,5 @@
 // These tests run the real main against fakes of the two services, on a simulated machine.
+import json
 import tasks
 import server/scenarios {
   Behavior, FakeResponse, PeerRequest, Peers, peer_address, read_file, run_command, wait,
@@ -185,6 +186,43 @@ test "an event's id that's empty, or another's with a slash, is a mistake in the
     set_peer_behavior("results", Behavior { path: "/seasons/2026-27/calendar", body })
     ran = run_command("2026-27")
     expect ran.exit_code == 1 and ran.stderr.contains("events[1].id")
+  })
+}
+
+table IdPiece | text: Str {
+  word        | "Գ7"
+  dot         | "."
+  slash       | "/"
+  backslash   | `\`
+  semicolon   | ";"
+  query       | "?"
+  encoded_dot | "%2e"
+  encoded_nul | "%00"
+}
+
+test "an id is either refused where it's given, or reaches its server" (pieces: List<IdPiece>) {
+  id = pieces.map(piece => piece.text).join("")
+  with_services(() => {
+    as_season = run_command("'{id}'")
+    body = calendar.replace(`"winter"`, json.quote(id))
+    set_peer_behavior("results", Behavior { path: "/seasons/2026-27/calendar", body })
+    as_event = run_command("2026-27")
+    if as_season.exit_code == 2 {
+      expect as_event.exit_code == 1 and as_event.stderr.contains("events[1].id")
+    } else {
+      expect as_season.stderr.contains("the server has no season")
+      expect as_event.stdout.contains("Winter Cup, round 1: scheduled for")
+
+      // A server may drop an empty part, and so take this id for another.
+      expect not id.split('/').has("")
+    }
+  })
+}
+
+test "an id may have a slash, a dot, a space or Armenian letters" {
+  id = each("2026/27", "2026.27", "Գարուն 2027")
+  with_services(() => {
+    expect run_command("'{id}'").stderr.contains("the server has no season")
   })
 }
 
