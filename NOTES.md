@@ -31,4 +31,5 @@
 - A pupil's row shows their school on the date of the latest round that has results.
 - Schools have no tiebreaks. Rows with the same place are in order of name.
 - Ids, schools and age groups are compared exactly as the servers spell them.
+- A season's or an event's id is refused if a server could take it for another address, as it could `./autumn`, `autumn/` or an empty one. So is one that has a control character or starts with `~~`. `2026/27` is allowed.
 - Runs that publish to the same folder take turns.

@@ -3,14 +3,12 @@
 // Prints a district's standings. RESULTS_URL and ROSTER_URL say where the two services are.
 import cli
 import io
+import ./path_ids { SeasonId }
 import ./plain_text
 import ./reports { Report }
 import ./results_server { ResultsServer }
 import ./roster_service { RosterService }
 import ./web_page
-
-// It becomes one part of a URL's path.
-type SeasonId = Text where it != "" and it != "." and it != "..", "isn't a season's id"
 
 // Builds a season's chess standings from the servers at RESULTS_URL and ROSTER_URL.
 data Options {

@@ -6,6 +6,7 @@ import tasks
 import time { Date }
 import web
 import ./best_events { EventCount }
+import ./path_ids { EventId }
 import ./rounds { Round }
 import ./seasons { Event, ScheduledRound, Season }
 import ./sheets { Sheet }
@@ -13,7 +14,7 @@ import ./sheets { Sheet }
 const max_calls_at_once = 4
 
 // `rounds` has the date of each round.
-data Listing { id: Text, name: Text, rounds: List<Date> }
+data Listing { id: EventId, name: Text, rounds: List<Date> }
   where not rounds.is_empty(), "an event needs at least one round"
 
 // An event that was listed twice would have its games counted twice.
