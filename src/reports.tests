@@ -38,3 +38,18 @@ test "a large tie needs little memory while only the winners' lines of a round a
 test "the unresolved games need little memory when all visitors were given one id" {
   check_memory("A win B, B loss A", "A win guest, guest loss A")
 }
+
+const boards: List<Text> = [
+  "A win B, B loss A",
+  "A draw B, B draw A",
+  "A win B",
+  "A win B, B win A",
+  "A bye, A half_bye, B bye",
+  "A win guest, B win guest",
+  "guest win A, guest win B",
+]
+
+test "the memory that a pupil needs is small, whatever has gone wrong on every board" {
+  set_time_limit(120s)
+  check_memory(each(boards), each(boards))
+}
