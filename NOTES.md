@@ -22,6 +22,7 @@
 - A game that both players agree on stands even if a third pupil names one of them. Only the third is unresolved, though the one whom they name is listed with them under "Unresolved games".
 - A bye or an absence is unresolved while someone else reports having that pupil as their opponent.
 - Two different lines with a pupil's highest revision leave the pupil unresolved.
+- An unresolved game is listed with all that its two players report of that round. If one reports several other opponents, only their number is given.
 - A pupil who isn't mentioned on a sheet was absent. One who was absent all season has no row.
 - A pupil or a school whose games are all unresolved has a provisional place, even if it can only be the last, since they may turn out not to have played.
 - An unresolved game is worth 0 to 1 point, and any two pupils who are unresolved in the same round may have met in it.

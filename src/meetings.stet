@@ -116,40 +116,20 @@ fn points_taken(tied: Set<PupilId>, season: [Round]) -> Map<Pair, Points> {
   taken
 }
 
-// An unresolved line may have the wrong opponent as well as the wrong result, so any two pupils who
-// are unresolved in the same round may have met in it.
-fn possible_meetings(pupils: [PupilId], season: [Round]) -> Set<Pair> {
-  claim every pair: Pair {
-    result.has(pair)
-      == (pupils.has(pair.0) and pupils.has(pair.1) and may_have_met(pair.0, pair.1, season))
-  }
+// A tied pupil, and the positions of the rounds in which they're unresolved.
+data OpenRounds { pupil: PupilId, positions: List<Int> }
 
-  var pairs = Set<Pair>()
-  for at, round in season {
-    invariant every pair: Pair {
-      pairs.has(pair)
-        == (pupils.has(pair.0)
-          and pupils.has(pair.1)
-          and may_have_met(pair.0, pair.1, season[..at]))
-    }
+fn open_rounds(pupil: PupilId, season: [Round]) -> OpenRounds {
+  claim result.pupil == pupil and result.is_of(season)
 
-    add_pairs(edit pairs, pupils.filter(pupil => round.outcome(pupil) is :unresolved))
-  }
-
-  pairs
+  positions = List.filled_by(season.size, at => at)
+  OpenRounds { pupil, positions: positions.filter(at => season[at].outcome(pupil) is :unresolved) }
 }
 
-fn add_pairs(edit pairs: Set<Pair>, open: [PupilId]) {
-  claim every pair: Pair {
-    pairs.has(pair)
-      == ((old pairs).has(pair) or (open.has(pair.0) and open.has(pair.1) and pair.0 != pair.1))
-  }
-
-  for pupil in open {
-    for rival in open {
-      if rival != pupil { pairs.add((pupil, rival)) }
-    }
-  }
+// An unresolved line may have the wrong opponent as well as the wrong result, so any two pupils who
+// are unresolved in the same round may have met in it.
+fn OpenRounds.allows_meeting(self, rival: OpenRounds) -> Bool {
+  @pupil != rival.pupil and @positions.any(at => rival.positions.has(at))
 }
 
 // All the games between two pupils are one match, so that meeting more often is no advantage.
@@ -164,25 +144,26 @@ pub fn among(pupils: [PupilId], could_grow: Bool, season: [Round]) -> Map<PupilI
   claim every pupil, tiebreak in result { tiebreak.is_of(pupil, pupils, could_grow, season) }
 
   taken = points_taken(Set.of(pupils), season)
-  possible = possible_meetings(pupils, season)
-  may_all_have_met = pupils.all(pupil => pupils.all(rival => {
-    rival == pupil or taken.has((pupil, rival)) or possible.has((pupil, rival))
+  open = pupils.map(pupil => open_rounds(pupil, season))
+  is_any_open = open.any(one => open.any(other => one.allows_meeting(other)))
+  may_all_have_met = open.all(one => open.all(other => {
+    one.pupil == other.pupil or one.allows_meeting(other) or taken.has((one.pupil, other.pupil))
   }))
 
   prove every pupil in pupils {
     every rival in pupils { is_taken(taken, pupil, rival, season) }
   }
 
-  prove every pupil in pupils {
-    every rival in pupils {
-      possible.has((pupil, rival)) == may_have_met(pupil, rival, season)
+  prove every one in open {
+    every other in open {
+      one.allows_meeting(other) == may_have_met(one.pupil, other.pupil, season)
     }
   }
 
   prove may_all_have_met == could_apply(pupils, season)
-  prove possible.is_empty() != has_open_meeting(pupils, season)
+  prove is_any_open == has_open_meeting(pupils, season)
   if not may_all_have_met { return same_for(pupils, :unused) }
-  if could_grow or not possible.is_empty() { return same_for(pupils, :unresolved) }
+  if could_grow or is_any_open { return same_for(pupils, :unresolved) }
   if pupils.size == 1 { return same_for(pupils, :unused) }
 
   var tiebreaks = Map<PupilId, Tiebreak>()

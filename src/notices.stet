@@ -29,14 +29,20 @@ fn Directory.describe_line(self, line: Line) -> Text {
   "{wording(line.result)} against {@label(opponent)}"
 }
 
-fn Directory.describe_version(self, pupil: PupilId, round: Round) -> Text {
-  versions = Set.of(round.lines_from(pupil).map(line => @describe_line(line))).keys()
+fn Directory.describe_version(self, pupil: PupilId, parties: [PupilId], round: Round) -> Text {
+  var lines = round.lines_from(pupil)
+  others = Set.of(lines.filter_map(line => line.opponent)).count(named => not parties.has(named))
+
+  // Each of a pupil's games is listed by itself if they report several, so a count will do here.
+  if others > 1 { lines.retain(line => parties.has(line.opponent else pupil)) }
+  var versions = Set.of(lines.map(line => @describe_line(line))).keys()
+  if others > 1 { versions.push("games against {others} other players") }
   "{@label(pupil)} reports {if versions.is_empty() { "nothing" } else { versions.join(" and also ") }}"
 }
 
 fn Directory.describe_disputes(self, round: Round) -> List<Text> {
   round.disputes()
-    .map(parties => parties.map(pupil => @describe_version(pupil, round)).join(", but "))
+    .map(parties => parties.map(pupil => @describe_version(pupil, parties, round)).join(", but "))
 }
 
 // Collects what `describe` says of each round, with the round's name in front.

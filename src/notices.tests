@@ -32,3 +32,13 @@ test "a third pupil's report is listed beside the agreed line that it contradict
     "Cup 1, round 1: Ani (ani) reports a win against Babken (bab), but Gor (gor) reports a win against Ani (ani)",
   ]
 }
+
+test "a player's one other game is named, and several are counted, since each has its own item" {
+  expect items_for(["eva win ani, eva draw bab"])[0]
+    == "Cup 1, round 1: Ani (ani) reports nothing, but Eva (eva) reports a win against Ani (ani) and also a draw against Babken (bab)"
+  expect items_for(["eva win ani, eva draw bab, eva loss dav, eva bye"]) == [
+    "Cup 1, round 1: Ani (ani) reports nothing, but Eva (eva) reports a win against Ani (ani) and also a bye and also games against 2 other players",
+    "Cup 1, round 1: Babken (bab) reports nothing, but Eva (eva) reports a draw against Babken (bab) and also a bye and also games against 2 other players",
+    "Cup 1, round 1: Davit (dav) reports nothing, but Eva (eva) reports a loss against Davit (dav) and also a bye and also games against 2 other players",
+  ]
+}

@@ -10,6 +10,11 @@ spec fn is_taken(
     and (taken.get((pupil, rival)) else 0) == season_against(pupil, rival, season)
 }
 
+spec fn OpenRounds.is_of(self, season: [Round]) -> Bool {
+  (every at in @positions { 0 <= at < season.size })
+    and every at, round in season { @positions.has(at) == (round.outcome(@pupil) is :unresolved) }
+}
+
 spec fn one_more_round(pupil: PupilId, rival: PupilId, season: [Round], at: Size) -> Bool {
   at < season.size
     and have_met(pupil, rival, season[..at + 1])
