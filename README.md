@@ -57,6 +57,7 @@ Proved of games:
 - A line is set aside exactly when the same pupil has one with a higher revision.
 - A game is settled for both players or for neither. However many lines report it, it gives them one point between them, or none if both forfeit.
 - A settled result matches all of that pupil's uncorrected lines, and a pupil with no line gets no confirmed points. A game is settled if its two versions fit, which means that both say it was played or both say it was forfeited, and their points add up as above.
+- Nobody gets a bye, or is taken as absent, while an uncorrected line names them as its opponent. Otherwise a bye or an absence is settled if the pupil's own lines agree on it, and a pupil with no line is absent.
 
 Proved of totals and tiebreaks:
 - An age group's table has one row for each of its pupils who played or may have, and for nobody else.

@@ -218,3 +218,32 @@ pub proof fn an_agreed_game_counts(sheet: [Line], mine: Line, theirs: Line) {
   only_version_is_found(sheet, mine)
   only_version_is_found(sheet, theirs)
 }
+
+spec fn is_named(pupil: PupilId, sheet: [Line]) -> Bool {
+  any line in sheet {
+    line.opponent == pupil and not sheets.is_corrected(line, sheet)
+  }
+}
+
+// Nobody gets a bye, or is taken as absent, while someone reports a game against them.
+pub proof fn a_named_pupil_has_no_bye(sheet: [Line], pupil: PupilId) {
+  require is_named(pupil, sheet)
+
+  claim if Round(sheet) returns round { round.outcome(pupil) is not :settled(_, none) }
+}
+
+// A bye or an absence that nobody disputes does count.
+pub proof fn an_undisputed_bye_counts(sheet: [Line], line: Line) {
+  require is_only_version(line, sheet), line.opponent is none, not is_named(line.pupil, sheet)
+
+  claim if Round(sheet) returns round { round.outcome(line.pupil) == :settled(line.result, none) }
+
+  only_version_is_found(sheet, line)
+}
+
+// A round has no doubts about a pupil whom it doesn't mention.
+pub proof fn an_unmentioned_pupil_is_absent(sheet: [Line], pupil: PupilId) {
+  require not is_named(pupil, sheet), every line in sheet { line.pupil != pupil }
+
+  claim if Round(sheet) returns round { round.outcome(pupil) == :settled(:absent, none) }
+}
