@@ -32,6 +32,8 @@ const drawn_sheet = `
   ]}
   `
 
+const bye_sheet = `{"complete": true, "lines": [{"pupil": "ani", "result": "bye"}]}`
+
 const both_claim_the_win = `
   {"pupil": "ani", "result": "win", "opponent": "bab"},
   {"pupil": "bab", "result": "win", "opponent": "ani"}
@@ -53,6 +55,7 @@ Services is Peers {
       ["GET", "rosters", "2026-27"] => roster
       ["GET", "seasons", "2026-27", "calendar"] => calendar
       ["GET", "seasons", "2026-27", "events", "autumn", "rounds", "1"] => drawn_sheet
+      ["GET", "seasons", "2026-27", "events", "autumn", "rounds", "3"] => bye_sheet
       ["GET", "seasons", "2026-27", "events", "winter", "rounds", "1"] =>
         "\{\"complete\": true, \"lines\": [{@winter_lines}]\}"
       else => return FakeResponse { status: 404 }
@@ -116,6 +119,25 @@ test "a sheet that's missing or unfinished is named, and makes every place provi
     set_peer_behavior("results", behavior)
     printed = run_command("2026-27").stdout
     expect printed.contains("1-2*   Անի") and printed.contains("Winter Cup, round 1: scheduled for")
+  })
+}
+
+test "each round of an event keeps its own sheet and date, even after one that's missing" {
+  with_services(() => {
+    body = calendar.replace(`"2026-10-03"`, `"2026-10-30", "2026-10-31", "2026-11-01"`)
+    set_peer_behavior("results", Behavior { path: "/seasons/2026-27/calendar", body })
+    Peers.correct_result()
+    expect run_command("2026-27").stdout.contains("""
+      Place  School    Points
+      1*     Byurakan     1.5
+      2*     Oshakan      1.0
+      3*     Ashtarak     0.5
+
+      Sheets that are missing or unfinished
+        Autumn Cup, round 2: scheduled for 2026-10-31
+
+      Events
+      """)
   })
 }
 
