@@ -392,13 +392,48 @@ fn check_pupil_cells(outlook: Outlook, report: Report) {
     printed = printed_rows(report, age_group)
     expect printed.size == group.size
     for at, pupil in group {
-      [place, _, _, _, score, direct, opponents, ..] = printed[pupil.id] else panic("too few cells")
+      cells = printed[pupil.id]
+      [place, _, _, school, score, direct, opponents, ..] = cells else panic("too few cells")
       has_played = outlook.settled.facts.any(fact => fact.pupil == pupil.id)
       expect place == place_text(field[at], field, has_played)
       expect [score, if direct == "-" { "0.0" } else { direct }, opponents]
         == field[at].map(span => span.text())
+
+      // Where direct meetings apply, somebody in the tie gets something from them.
+      tie = field.filter(spans => spans[0] == field[at][0])
+      expect (direct == "-") == tie.all(spans => spans[1] == exactly(0))
+
+      (event, round) = outlook.worst.facts.map(fact => (fact.event, fact.round)).max()
+        else panic("nobody has played")
+      expect school == pupil.schools[event][round]
+      check_event_cells(outlook, pupil, cells.last_items(event_count))
     }
   }
+}
+
+// Each event shows its own score, and those without brackets make up the total and its tiebreak.
+fn check_event_cells(outlook: Outlook, pupil: Member, cells: [Text]) {
+  var played = 0, counted = List<Int>()
+  for event, cell in cells {
+    if outlook.worst.in_event(pupil.id, event).is_empty() {
+      expect cell == "-"
+      continue
+    }
+
+    score = Span {
+      low: outlook.worst.event_halves(pupil.id, event),
+      high: outlook.best.event_halves(pupil.id, event),
+    }
+
+    played += 1
+    if cell == score.text() { counted.push(event) } else { expect cell == "({score.text()})" }
+  }
+
+  opponents = counted.sum(event => outlook.settled.event_opponents(pupil.id, event))
+  expect counted.size == min(played, outlook.worst.best_count)
+  expect counted.sum(event => outlook.worst.event_halves(pupil.id, event))
+    == outlook.score(pupil).low
+  expect [anything, exactly(opponents)].has(outlook.opponents(pupil))
 }
 
 fn check_school_cells(outlook: Outlook, report: Report) {
