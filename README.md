@@ -21,7 +21,7 @@ In the sample, Gor and Davit both say that they won their last game, so second p
     2-3*   Գոռ Պետրոսյան    gor  Oshakan   4.0-4.5       ?          ?  1.5    2.5  (1.0-2.0)
     4      Դավիթ Գրիգորյան  dav  Byurakan  3.0-3.5       ?          ?  1.5    1.5  (1.0-2.0)
 
-`*` is a provisional place, `?` an unresolved tiebreak, and `( )` an event that doesn't count.
+`*` is a provisional place, `?` an unresolved tiebreak, and `( )` an event that doesn't count on the results so far. Gor's third would count if he won that game.
 
 If ROSTER_TOKEN is set, it's sent to the roster service as a bearer token. The exit code is 0 even if places are provisional. It's 1 if a server fails or sends something invalid, 2 for a wrong argument or setting, and 3 if the page can't be saved.
 

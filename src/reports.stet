@@ -23,7 +23,8 @@ const key = Notice {
     "3.0-4.0 is the confirmed points, and the most that unresolved games could make them",
     "Direct is the first tiebreak, from meetings between tied pupils, or - if it doesn't apply",
     "Opponents is the second tiebreak, from opponents' scores in the events that count",
-    "? marks an unresolved tiebreak, and ( ) an event that doesn't count",
+    "? marks an unresolved tiebreak, and ( ) an event that doesn't count on the results so far",
+    "An agreed game counts even if a third player disputes it, and correcting it can move any place",
   ],
 }
 
