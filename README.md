@@ -23,7 +23,7 @@ In the sample, Gor and Davit both say that they won their last game, so second p
 
 `*` is a provisional place, `?` an unresolved tiebreak, and `( )` an event that doesn't count on the results so far. Gor's third would count if he won that game.
 
-If ROSTER_TOKEN is set, it's sent to the roster service as a bearer token. The exit code is 0 even if places are provisional. It's 1 if a server fails or sends something invalid, 2 for a wrong argument or setting, and 3 if the page can't be saved.
+If ROSTER_TOKEN is set, it's sent to the roster service as a bearer token, and ROSTER_URL has to be https or on the same machine. The exit code is 0 even if places are provisional. It's 1 if a server fails or sends something invalid, 2 for a wrong argument or setting, 3 if the page can't be saved, and 101 if standard output can't be written.
 
 ## How places are decided
 
@@ -75,9 +75,10 @@ Proved of places, for pupils and for schools:
 
 Only tested:
 - What each kind of result is worth, such as a point for a bye.
-- Turning the rows into cells, their order, and the list of unresolved games. On 3,000 random seasons, with their own rosters, transfers, repeats, corrections and contradictions, each place, `*`, total and tiebreak in the cells has to be exactly a separate model's.
-- Fetching, including that only a 404 means no sheet yet, and the layout of the text and the page.
+- Turning the rows into cells, their order, and the list of unresolved games. On 3,000 random seasons, with their own rosters, transfers, repeats, corrections and contradictions, each place, `*`, school, score and tiebreak in the cells has to be exactly a separate model's, and the events without brackets have to make up the total.
+- Fetching, including that each round gets its own sheet and date, and that only a 404 means no sheet yet.
+- The layout of the text, and that the page says the same.
 - That a failing server, a failing disk or a second run never leaves a partial page or undoes a correction. It's proved only that the page isn't saved before the folder has been locked and the roster and the season have been fetched.
-- A season of 5,000 pupils and 135,000 games, which takes about two seconds.
+- A season of 5,000 pupils and 135,000 games, which takes about two seconds, and the memory that 1,000 pupils need when all of their games are unresolved.
 
-Checked on every run: that the replies fit the formats above, that no event or pupil is listed twice, and that nobody moves to two schools on one day.
+Checked on every run: that the replies have the fields above (any others are ignored), that no event or pupil is listed twice, and that nobody moves to two schools on one day.
