@@ -70,17 +70,11 @@ pub proof fn a_performance_only_narrows(
     if is_settled(now, other) {
       is_settled(later, other) and confirmed_points(later, other) == confirmed_points(now, other)
     }
-  } by {
-    exact_when_settled(now, other)
   }
 
   points_only_narrow(now, later, pupil)
   if is_tiebreak_known(now, pupil) {
     prove every at, round in now { later[at].outcome(pupil) == round.outcome(pupil) }
-    prove every at, round in now {
-      tiebreak_from(later[at].outcome(pupil), later, pupil)
-        == tiebreak_from(round.outcome(pupil), now, pupil)
-    }
   }
 }
 

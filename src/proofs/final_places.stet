@@ -78,13 +78,6 @@ proof fn final_pupil_stays(
   claim is_still_in(row.contender.pupil, ranked.age_group, later, roster)
 
   results_stay(now, later, row.contender.pupil.id)
-  prove every rows: List<PupilRow> {
-    if is_permutation(ranked.rows, rows) and are_rows_of(rows, ranked.age_group, now, roster) {
-      is_still_in(row.contender.pupil, ranked.age_group, later, roster)
-    }
-  } by {
-    prove standings_of(rows, all_rounds_of(now)).has(standing_of(row, all_rounds_of(now)))
-  }
 }
 
 proof fn table_narrows(
@@ -378,7 +371,6 @@ proof fn rows_narrow(
       or any row in after { was.contender.pupil.id == row.contender.pupil.id }
   }
 
-  prove places.table_could_become(first, second)
   seasons.sheets_stay(now, later)
   prove every was in first {
     if not was.place.is_provisional {
