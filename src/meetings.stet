@@ -158,8 +158,11 @@ pub fn among(pupils: [PupilId], could_grow: Bool, season: [Round]) -> Map<PupilI
     every other in open {
       one.allows_meeting(other) == may_have_met(one.pupil, other.pupil, season)
     }
+  } by {
+    open_rounds_overlap(one, other, season)
   }
 
+  prove every pupil in pupils { open.any(one => one.pupil == pupil) }
   prove may_all_have_met == could_apply(pupils, season)
   prove is_any_open == has_open_meeting(pupils, season)
   if not may_all_have_met { return same_for(pupils, :unused) }

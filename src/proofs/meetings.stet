@@ -15,6 +15,12 @@ spec fn OpenRounds.is_of(self, season: [Round]) -> Bool {
     and every at, round in season { @positions.has(at) == (round.outcome(@pupil) is :unresolved) }
 }
 
+proof fn open_rounds_overlap(one: OpenRounds, other: OpenRounds, season: [Round]) {
+  require one.is_of(season), other.is_of(season)
+
+  claim one.allows_meeting(other) == may_have_met(one.pupil, other.pupil, season)
+}
+
 spec fn one_more_round(pupil: PupilId, rival: PupilId, season: [Round], at: Size) -> Bool {
   at < season.size
     and have_met(pupil, rival, season[..at + 1])
