@@ -87,8 +87,6 @@ pub proof fn a_resolved_tiebreak_stands(
   }
 
   if could_apply(tied, now) {
-    prove could_apply(grown, later) and not has_open_meeting(grown, later)
-
     // The tie has the same pupils as before, so it has the same size.
     pigeonhole(grown, id => id, tied)
     prove every rival in tied {
